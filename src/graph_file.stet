@@ -1,0 +1,121 @@
+// Reads the text of a graph file. README.md describes the format.
+import settings
+import ./plan { Bound, Edge, MergeRule, Node, Plan }
+
+const default_bound = 64 << 10
+const name_bytes = ascii_set_where(c => c is 'a'..='z' | 'A'..='Z' | '0'..='9' | '_' | '-' | '.')
+
+// `line` is none for a mistake that isn't on any one line.
+pub data Mistake { line: Int?, message: Text }
+
+type EdgeLine { line: Int, from: Text, to: Text, bound: Bound? }
+type MergeLine { line: Int, rule: MergeRule }
+
+// What the lines say. Names are looked up afterward, so that the lines can be in any order.
+type Draft {
+  commands: Map<Text, Text> = Map(),
+  edges: List<EdgeLine> = [],
+  merges: Map<Text, MergeLine> = Map(),
+  bound: Bound? = none,
+}
+
+pub fn parse(text: Str) -> Plan {
+  var draft = Draft {}
+  for index, line in text.trim_prefix("\u{feff}").lines() { draft.add_line(index + 1, line) }
+  if draft.commands.is_empty() { fail mistake(none, "the graph has no nodes") }
+
+  var positions = Map<Text, Size>()
+  for position, name in draft.commands.keys() { positions[name] = position }
+  edges = draft.resolve_edges(positions)
+  Plan.new(draft.resolve_nodes(positions, edges), edges)
+}
+
+fn mistake(line: Int?, take message: Text) -> Mistake { Mistake { line, message } }
+
+fn Draft.add_line(edit self, line: Int, text: Str) {
+  // A command runs to the end of its line, where a # is for the shell to interpret.
+  if text.words().first() == "node" { return @add_node(line, text) }
+
+  match text.cut('#').0.words().list() {
+    [] => {}
+    ["edge", from, "->", to] => @edges.push(EdgeLine { line, from, to, bound: none })
+    ["edge", from, "->", to, "buffer", size] => {
+      @edges.push(EdgeLine { line, from, to, bound: parse_bound(line, size) })
+    }
+    ["edge", ..] => fail mistake(line, "expected `edge FROM -> TO`, and optionally `buffer SIZE`")
+    ["merge", name, word] if MergeRule.from_name(word) is some(rule) => {
+      if @merges.has(name) { fail mistake(line, "{name} already has a merge rule") }
+      @merges[name] = MergeLine { line, rule }
+    }
+    ["merge", ..] => fail mistake(line, "expected `merge NODE lines` or `merge NODE concat`")
+    ["buffer", size] => {
+      if @bound is not none { fail mistake(line, "the default buffer size is already set") }
+      @bound = parse_bound(line, size)
+    }
+    ["buffer", ..] => fail mistake(line, "expected `buffer SIZE`")
+    else => fail mistake(line, "expected `node`, `edge`, `merge` or `buffer`")
+  }
+}
+
+fn Draft.add_node(edit self, line: Int, text: Str) {
+  (head, rest) = text.cut(':')
+  command = (rest else "").trim()
+  [_, name] = head.words().list() else fail mistake(line, "expected `node NAME: COMMAND`")
+  if not name.bytes.all(byte => name_bytes.has(byte)) {
+    fail mistake(line, "a name may only have the letters A to Z, digits, `_`, `-` and `.`")
+  }
+
+  if command.is_empty() { fail mistake(line, "expected `node NAME: COMMAND`") }
+  if command.has(0) { fail mistake(line, "a command can't have a NUL byte") }
+  if @commands.has(name) { fail mistake(line, "there's already a node named {name}") }
+  @commands[name] = command
+}
+
+fn parse_bound(line: Int, text: Str) -> Bound {
+  if settings.SizeBase.binary.parse_size(text) is some(size) and Bound.of(size) is some(bound) {
+    return bound
+  }
+
+  fail mistake(line, "{text} isn't a buffer size, such as 1, 64K or 2M")
+}
+
+fn position_of(positions: Map<Text, Size>, line: Int, name: Str) -> Size {
+  positions.get(name) else fail mistake(line, "there's no node named {name}")
+}
+
+fn Draft.resolve_edges(self, positions: Map<Text, Size>) -> List<Edge> {
+  var edges = List<Edge>(), seen = Set<(Size, Size)>()
+  for edge in @edges {
+    from = position_of(positions, edge.line, edge.from)
+    to = position_of(positions, edge.line, edge.to)
+    if seen.has((from, to)) {
+      fail mistake(edge.line, "there's already an edge from {edge.from} to {edge.to}")
+    }
+
+    seen.add((from, to))
+    edges.push(Edge { from, to, bound: edge.bound else @bound else default_bound })
+  }
+
+  edges
+}
+
+fn Draft.resolve_nodes(self, positions: Map<Text, Size>, edges: [Edge]) -> List<Node> {
+  var nodes = @commands.map((name, command) => Node { name, command })
+  var input_counts = List.filled(nodes.size, 0)
+  for edge in edges { input_counts[edge.to] += 1 }
+
+  for name, merge in @merges {
+    position = position_of(positions, merge.line, name)
+    if input_counts[position] == 0 { fail mistake(merge.line, "{name} has no inputs to merge") }
+    nodes[position].rule = merge.rule
+  }
+
+  for position, node in nodes {
+    if input_counts[position] > 1 and not @merges.has(node.name) {
+      choices = "`merge {node.name} lines` or `merge {node.name} concat`"
+      fail mistake(none, "{node.name} has several inputs, so it needs {choices}")
+    }
+  }
+
+  nodes
+}

@@ -1,0 +1,76 @@
+fn complaint(text: Str) -> Text {
+  _ = parse(text) catch e { return "{e.line else 0}: {e.message}" }
+  "accepted"
+}
+
+test "lines can be in any order, with comments and blank lines between them" {
+  parsed = parse("""
+    # A comment.
+    edge a -> c buffer 2K  # Another.
+    merge c lines
+
+    node a: echo 'x: #1'
+      node b : cat file
+    node c: sort
+    edge b -> c
+    buffer 10
+    """)
+
+  expect parsed.nodes == [
+    Node { name: "a", command: "echo 'x: #1'" },
+    Node { name: "b", command: "cat file" },
+    Node { name: "c", command: "sort", rule: :lines },
+  ]
+  expect parsed.edges == [Edge { from: 0, to: 2, bound: 2048 }, Edge { from: 1, to: 2, bound: 10 }]
+}
+
+test "a buffer holds 64 KiB unless the file says otherwise" {
+  expect parse("node a: x\nnode b: y\nedge a -> b").edges[0].bound == 65536
+}
+
+test "a file from a Windows editor is read" {
+  expect parse("\u{feff}node a: x\r\n").nodes == [Node { name: "a", command: "x" }]
+}
+
+test "a mistake in a node is explained" {
+  expect complaint("") == "0: the graph has no nodes"
+  expect complaint("nodes a: x") == "1: expected `node`, `edge`, `merge` or `buffer`"
+  expect complaint(each("node", "node a", "node a: ", "node : x", "node a b: x"))
+    == "1: expected `node NAME: COMMAND`"
+  expect complaint("node a>b: x")
+    == "1: a name may only have the letters A to Z, digits, `_`, `-` and `.`"
+  expect complaint("node a: x\u{0}") == "1: a command can't have a NUL byte"
+  expect complaint("node a: x\nnode a: y") == "2: there's already a node named a"
+}
+
+const three_nodes = "node a: x\nnode b: y\nnode c: z\n"
+
+test "a mistake in an edge is explained" {
+  expect complaint(three_nodes + "edge a b")
+    == "4: expected `edge FROM -> TO`, and optionally `buffer SIZE`"
+  expect complaint(three_nodes + each("edge a -> d", "edge d -> a")) == "4: there's no node named d"
+  expect complaint(three_nodes + "edge a -> b\nedge a -> b")
+    == "5: there's already an edge from a to b"
+}
+
+test "a mistake in a buffer size is explained" {
+  size = each("0", "-1", "0.5", "big", "9223372036854775807", "99999999999999999999")
+  expect complaint("buffer {size}") == "1: {size} isn't a buffer size, such as 1, 64K or 2M"
+  expect complaint("buffer") == "1: expected `buffer SIZE`"
+  expect complaint("buffer 1\nbuffer 2") == "2: the default buffer size is already set"
+}
+
+test "a mistake in a merge is explained" {
+  expect complaint(three_nodes + "edge a -> c\nedge b -> c")
+    == "0: c has several inputs, so it needs `merge c lines` or `merge c concat`"
+  expect complaint("merge a zip") == "1: expected `merge NODE lines` or `merge NODE concat`"
+  expect complaint("merge a lines\nmerge a concat") == "2: a already has a merge rule"
+  expect complaint(three_nodes + "merge d lines") == "4: there's no node named d"
+  expect complaint(three_nodes + "merge a lines") == "4: a has no inputs to merge"
+}
+
+test "a damaged file doesn't cause a panic" (position: u16, inserted: Text) {
+  valid = three_nodes + "edge a -> c buffer 1K\nedge b -> c\nmerge c lines\nbuffer 9\n"
+  at = Int(position) % valid.size
+  _ = complaint(valid[..at] + inserted + valid[at + 1..])
+}
