@@ -27,7 +27,13 @@ pub fn parse(text: Str) -> Plan {
   var positions = Map<Text, Size>()
   for position, name in draft.commands.keys() { positions[name] = position }
   edges = draft.resolve_edges(positions)
-  Plan.new(draft.resolve_nodes(positions, edges), edges)
+  nodes = draft.resolve_nodes(positions, edges)
+  checked = Plan.new(nodes, edges) catch cycle {
+    fail mistake(none, "the graph has a cycle: {cycle.names.join(" -> ")} -> {cycle.names[0]}")
+  }
+
+  draft.require_merge_rules(checked)
+  checked
 }
 
 fn mistake(line: Int?, take message: Text) -> Mistake { Mistake { line, message } }
@@ -101,21 +107,27 @@ fn Draft.resolve_edges(self, positions: Map<Text, Size>) -> List<Edge> {
 
 fn Draft.resolve_nodes(self, positions: Map<Text, Size>, edges: [Edge]) -> List<Node> {
   var nodes = @commands.map((name, command) => Node { name, command })
-  var input_counts = List.filled(nodes.size, 0)
-  for edge in edges { input_counts[edge.to] += 1 }
-
   for name, merge in @merges {
     position = position_of(positions, merge.line, name)
-    if input_counts[position] == 0 { fail mistake(merge.line, "{name} has no inputs to merge") }
+    if not edges.any(edge => edge.to == position) {
+      fail mistake(merge.line, "{name} has no inputs to merge")
+    }
+
     nodes[position].rule = merge.rule
   }
 
-  for position, node in nodes {
+  nodes
+}
+
+// This comes after the search for cycles, since a cycle often gives a node a second input, and
+// adding a merge rule wouldn't mend that.
+fn Draft.require_merge_rules(self, checked: Plan) {
+  var input_counts = List.filled(checked.nodes.size, 0)
+  for edge in checked.edges { input_counts[edge.to] += 1 }
+  for position, node in checked.nodes {
     if input_counts[position] > 1 and not @merges.has(node.name) {
       choices = "`merge {node.name} lines` or `merge {node.name} concat`"
       fail mistake(none, "{node.name} has several inputs, so it needs {choices}")
     }
   }
-
-  nodes
 }

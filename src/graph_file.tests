@@ -69,6 +69,12 @@ test "a mistake in a merge is explained" {
   expect complaint(three_nodes + "merge a lines") == "4: a has no inputs to merge"
 }
 
+test "a cycle is named" {
+  expect complaint(three_nodes + "edge b -> b") == "0: the graph has a cycle: b -> b"
+  expect complaint(three_nodes + "edge a -> b\nedge b -> c\nedge c -> b")
+    == "0: the graph has a cycle: b -> c -> b"
+}
+
 test "a damaged file doesn't cause a panic" (position: u16, inserted: Text) {
   valid = three_nodes + "edge a -> c buffer 1K\nedge b -> c\nmerge c lines\nbuffer 9\n"
   at = Int(position) % valid.size

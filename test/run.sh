@@ -20,3 +20,14 @@ edge a -> b
 END
 expect_line err "pipegraph: line 2: there's no node named b"
 [ ! -e started ]
+
+run 2 <<'END'
+node a: touch started
+node b: cat
+node c: cat
+edge a -> b
+edge b -> c
+edge c -> b
+END
+expect_line err 'pipegraph: the graph has a cycle: b -> c -> b'
+[ ! -e started ]
