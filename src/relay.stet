@@ -1,0 +1,67 @@
+// All of the bytes that are between commands, and the rule for when a producer is held back.
+import ./channel { Channel }
+import ./merge { Merge }
+import ./plan { Bound, Plan }
+
+// This is what a pipe usually holds, so a larger read would gain nothing.
+pub const max_read = 64 << 10
+
+// Where an edge's channel is: which merge, and which of its inputs.
+pub data Place { consumer: Size, input: Size }
+
+pub type Relay {
+  pub readonly merges: List<Merge>,         // One for each node.
+  pub readonly outputs: List<List<Place>>,  // The edges that leave each node.
+  places: List<Place>,                      // One for each edge.
+}
+
+pub fn Relay.new(plan: Plan) -> Relay {
+  var bounds = List.filled(plan.nodes.size, List<Bound>())
+  var outputs = List.filled(plan.nodes.size, List<Place>()), places = List<Place>()
+  for edge in plan.edges {
+    place = Place { consumer: edge.to, input: bounds[edge.to].size }
+    bounds[edge.to].push(edge.bound)
+    outputs[edge.from].push(place)
+    places.push(place)
+  }
+
+  Relay { merges: bounds.map(inputs => Merge.new(inputs)), outputs, places }
+}
+
+pub fn Relay.at(self, place: Place) -> read Channel { @merges[place.consumer].inputs[place.input] }
+
+// `edge` is a position in the plan's list of edges.
+pub fn Relay.channel(self, edge: Size) -> read Channel { @at(@places[edge]) }
+
+// Whether a consumer is still waiting for more of the node's output.
+pub fn Relay.wants_output(self, node: Size) -> Bool {
+  @outputs[node].any(place => @at(place).state is :open)
+}
+
+// How many bytes may be read from the node now. Every consumer gets all of them, so the fullest
+// buffer decides.
+pub fn Relay.read_limit(self, node: Size) -> Size {
+  var limit: Size = max_read
+  for place in @outputs[node] {
+    channel = @at(place)
+    if channel.state is :open { limit = min(limit, channel.buffer.room()) }
+  }
+
+  limit
+}
+
+pub fn Relay.push_output(edit self, node: Size, bytes: [u8]) {
+  for place in @outputs[node] {
+    if @at(place).state is :open { @merges[place.consumer].push(place.input, bytes) }
+  }
+}
+
+pub fn Relay.end_output(edit self, node: Size) {
+  for place in @outputs[node] {
+    if @at(place).state is :open { @merges[place.consumer].end(place.input) }
+  }
+}
+
+pub fn Relay.mark_sent(edit self, node: Size, count: Size) { @merges[node].mark_sent(count) }
+
+pub fn Relay.mark_exited(edit self, node: Size, unread: Int) { @merges[node].close(unread) }
