@@ -4,9 +4,13 @@
 import cli
 import io
 import system
+import ./commands { Commands }
 import ./graph_file
+import ./processes { Processes }
+import ./runner { Run }
 
 const bad_graph: u8 = 2
+const runner_failed: u8 = 3
 
 // Runs a graph of commands, and relays bytes between them through bounded buffers.
 data Options { graph: cli.File }
@@ -20,9 +24,16 @@ fn report_error(exit_code: u8, message: Str) -> u8 {
 fn main() -> u8 {
   options = cli.read<Options>("pipegraph") catch e { return cli.report(e) }
   text = io.read_text(options.graph.path()) catch e { return report_error(bad_graph, "{e}") }
-  _ = graph_file.parse(text) catch e {
+  plan = graph_file.parse(text) catch e {
     place = if e.line is some(line) { "line {line}: " } else { "" }
     return report_error(bad_graph, place + e.message)
+  }
+
+  var run = Run.new(plan), processes = Processes.new()
+  with Commands = edit processes {
+    run.execute(plan) catch e {
+      return report_error(runner_failed, "couldn't start {e.name}: {e.reason}")
+    }
   }
 
   0

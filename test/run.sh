@@ -31,3 +31,36 @@ edge c -> b
 END
 expect_line err 'pipegraph: the graph has a cycle: b -> c -> b'
 [ ! -e started ]
+
+# A split gives each consumer everything.
+seq 200000 > numbers
+run 0 <<'END'
+node numbers: cat numbers
+node fast: cat > fast
+node slow: sleep 0.2; cat
+edge numbers -> fast
+edge numbers -> slow buffer 100
+END
+cmp numbers fast
+cmp numbers out
+
+# A concat merge goes by the order of the edges, whichever producer is first.
+run 0 <<'END'
+node body: cat numbers
+node header: sleep 0.2; echo header
+node all: cat
+edge header -> all
+edge body -> all
+merge all concat
+END
+{ echo header; cat numbers; } | cmp - out
+
+# An endless producer ends once nothing reads it.
+run 0 <<'END'
+node endless: yes
+node middle: cat
+node first: head -n 1
+edge endless -> middle
+edge middle -> first
+END
+echo y | cmp - out

@@ -1,0 +1,28 @@
+// What the runner needs from the commands that it runs. Each is known by its node's position.
+
+pub type Exit = exited(Int) | killed(Int) | unknown
+
+// `unread` counts the bytes that were written to the command, and that it never read.
+pub data Ending { node: Size, exit: Exit, unread: Int }
+
+// A command's output, to read from, or its input, to write to.
+pub type Pipe = output(Size) | input(Size)
+
+pub port Commands {
+  // Without an input pipe the command reads nothing. Without an output pipe it writes to the
+  // runner's own output.
+  start(node: Size, command: Str, has_input: Bool, has_output: Bool) within forever
+    -> started | failed(Text)
+
+  // Waits until one of the pipes is worth trying, or a command has exited. It returns those pipes.
+  wait(pipes: [Pipe]) within forever -> ready(List<Pipe>)
+
+  // Appends what the command has written so far, which may be nothing.
+  read(node: Size, edit into: List<u8>, max_bytes: Size) -> ok | ended
+
+  // Returns how many of the bytes there was room for.
+  write(node: Size, bytes: [u8]) -> Size
+
+  close(pipe: Pipe)
+  next_ending() -> Ending?
+}

@@ -1,0 +1,100 @@
+// Starts a plan's commands, and moves bytes between them until they've all exited.
+import ./commands { Commands, Exit, Pipe }
+import ./plan { Plan }
+import ./relay { Relay }
+
+pub data StartFailure { name: Text, reason: Text }
+
+pub type Run {
+  pub readonly relay: Relay,
+  pub readonly exits: List<Exit?>,  // For each node, or none if it hasn't exited.
+  running: Size = 0,
+  open_pipes: List<Pipe> = [],
+  chunk: List<u8> = [],  // The latest read. It's kept to reuse its memory.
+}
+
+pub fn Run.new(plan: Plan) -> Run {
+  var run = Run { relay: Relay.new(plan), exits: List.filled(plan.nodes.size, none) }
+  run.chunk.reserve(relay.max_read)
+  run
+}
+
+pub fn Run.execute(edit self, plan: Plan) {
+  for position, node in plan.nodes { @start(position, node) }
+  while @running > 0 { @step() }
+}
+
+fn Run.start(edit self, position: Size, node: plan.Node) {
+  has_input = not @relay.merges[position].inputs.is_empty()
+  has_output = not @relay.outputs[position].is_empty()
+  match Commands.start(position, node.command, has_input, has_output) {
+    :started => @running += 1
+    :failed(reason) => fail StartFailure { name: node.name, reason }
+    :timed_out | :canceled | :malformed => {
+      fail StartFailure { name: node.name, reason: "its start was interrupted" }
+    }
+  }
+
+  if has_input { @open_pipes.push(:input(position)) }
+  if has_output { @open_pipes.push(:output(position)) }
+}
+
+fn Run.step(edit self) {
+  wanted = @open_pipes.filter(pipe => @can_use(pipe))
+  if Commands.wait(wanted) is :ready(pipes) {
+    for pipe in pipes {
+      match pipe {
+        :output(node) => @read_from(node)
+        :input(node) => @write_to(node)
+      }
+    }
+  }
+
+  @collect_endings()
+  @close_finished_pipes()
+}
+
+// A producer is held back just by not being read, since it then blocks once its own pipe is full.
+fn Run.can_use(self, pipe: Pipe) -> Bool {
+  match pipe {
+    :output(node) => @relay.read_limit(node) > 0
+    :input(node) => @relay.merges[node].offer() is not none
+  }
+}
+
+fn Run.read_from(edit self, node: Size) {
+  @chunk.clear()
+  match Commands.read(node, edit @chunk, @relay.read_limit(node)) {
+    :ok => @relay.push_output(node, @chunk)
+    :ended => @relay.end_output(node)
+  }
+}
+
+fn Run.write_to(edit self, node: Size) {
+  offer = @relay.merges[node].offer() else return
+  count = Commands.write(node, offer.bytes)
+  if count > 0 { @relay.mark_sent(node, count) }
+}
+
+fn Run.collect_endings(edit self) {
+  while Commands.next_ending() is some(ending) {
+    @exits[ending.node] = ending.exit
+    @running -= 1
+    @relay.mark_exited(ending.node, ending.unread)
+    @open_pipes.retain(pipe => pipe != :input(ending.node))
+  }
+}
+
+// Closing an input tells its command that there's no more. Closing an output that nobody wants
+// gives its command a SIGPIPE at its next write, as in a shell's pipeline.
+fn Run.close_finished_pipes(edit self) {
+  @open_pipes.retain(pipe => {
+    is_finished = match pipe {
+      :output(node) => not @relay.wants_output(node)
+      :input(node) => @relay.merges[node].is_done()
+    }
+
+    if is_finished { Commands.close(pipe) }
+    not is_finished
+  })
+}
