@@ -7,8 +7,10 @@ import system
 import ./commands { Commands }
 import ./graph_file
 import ./processes { Processes }
+import ./report
 import ./runner { Run }
 
+const command_failed: u8 = 1
 const bad_graph: u8 = 2
 const runner_failed: u8 = 3
 
@@ -36,5 +38,6 @@ fn main() -> u8 {
     }
   }
 
-  0
+  io.print_error(report.text(plan, run))
+  if report.is_success(run) { 0 } else { command_failed }
 }

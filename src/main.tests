@@ -1,4 +1,5 @@
 // These tests run the real main on a simulated machine.
+import exec { Script }
 import server/scenarios { CommandResult, run_command }
 
 fn with_graph(text: Str, scene: fn()) {
@@ -16,5 +17,35 @@ test "a missing file is reported" with scenarios {
   with_graph("", () => {
     expect run_command("x")
       == CommandResult { exit_code: 2, stderr: "pipegraph: \"x\": no such file or folder\n" }
+  })
+}
+
+test "the report has each exit, and the bytes of each edge" with scenarios {
+  with_graph("node a: produce\nnode b: consume\nedge a -> b", () => {
+    Exec.register("/bin/sh", Script { steps: [:stdout("hello\n")] }, ["produce"])
+    Exec.register("/bin/sh", Script { steps: [:read_to_end] }, ["consume"])
+    expect run_command("job")
+      == CommandResult { stderr: "node a: exit 0\nnode b: exit 0\nedge a -> b: 6 bytes\n" }
+    expect Exec.stdin_of(1) == "hello\n"
+  })
+}
+
+test "a command that fails makes the run fail" with scenarios {
+  with_graph("node a: good\nnode b: bad", () => {
+    code = each(1, 141)  // No consumer has exited, so nothing excuses a SIGPIPE.
+    Exec.register("/bin/sh", Script {}, ["good"])
+    Exec.register("/bin/sh", Script { code }, ["bad"])
+    expect run_command("job")
+      == CommandResult { exit_code: 1, stderr: "node a: exit 0\nnode b: exit {code}\n" }
+  })
+}
+
+test "only a SIGPIPE is excused when the consumer exits first" with scenarios {
+  with_graph("node a: produce\nnode b: quit\nedge a -> b", () => {
+    (code, note, exit_code) = each((141, ", after its consumers exited", 0), (1, "", 1))
+    Exec.register("/bin/sh", Script { code, steps: [:sleep(1s)] }, ["produce"])
+    Exec.register("/bin/sh", Script {}, ["quit"])
+    expected = "node a: exit {code}{note}\nnode b: exit 0\nedge a -> b: 0 bytes, cut\n"
+    expect run_command("job") == CommandResult { exit_code, stderr: expected }
   })
 }

@@ -30,3 +30,7 @@ pub fn Plan.new(take nodes: List<Node>, take edges: List<Edge>) -> Plan {
 
   Plan { nodes, edges }
 }
+
+pub fn Plan.edge_name(self, edge: Edge) -> Text {
+  "{@nodes[edge.from].name} -> {@nodes[edge.to].name}"
+}

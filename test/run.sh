@@ -43,6 +43,13 @@ edge numbers -> slow buffer 100
 END
 cmp numbers fast
 cmp numbers out
+diff - err <<'END'
+node numbers: exit 0
+node fast: exit 0
+node slow: exit 0
+edge numbers -> fast: 1288895 bytes
+edge numbers -> slow: 1288895 bytes
+END
 
 # A concat merge goes by the order of the edges, whichever producer is first.
 run 0 <<'END'
@@ -64,3 +71,32 @@ edge endless -> middle
 edge middle -> first
 END
 echo y | cmp - out
+expect_line err 'node endless: (killed by signal 13|exit 141), after its consumers exited'
+expect_line err 'edge endless -> middle: [0-9]+ bytes, cut'
+
+# One consumer's exit doesn't disturb another.
+run 0 <<'END'
+node numbers: cat numbers
+node first: head -n 1 > first
+node all: cat
+edge numbers -> first
+edge numbers -> all
+END
+cmp numbers out
+expect_line err 'edge numbers -> first: [0-9]+ bytes, cut'
+expect_line err 'edge numbers -> all: 1288895 bytes'
+
+# Bytes that fit in the consumer's pipe haven't arrived unless it reads them.
+run 0 <<'END'
+node greeting: echo hello
+node deaf: sleep 1
+edge greeting -> deaf
+END
+expect_line err 'edge greeting -> deaf: 6 bytes, cut'
+
+run 1 <<'END'
+node missing: no-such-program
+node killed: kill -9 $$
+END
+expect_line err 'node missing: exit 127'
+expect_line err 'node killed: killed by signal 9'

@@ -1,0 +1,60 @@
+// What the runner says at the end: how each command exited, and what passed along each edge.
+import ./channel { Channel }
+import ./commands { Exit }
+import ./plan { Plan }
+import ./runner { Run }
+
+const sigpipe = 13
+
+// A shell exits with this plus the number of the signal that killed its command.
+const shell_signal_base = 128
+
+pub fn text(plan: Plan, run: Run) -> Text {
+  var lines = List<Text>()
+  for position, node in plan.nodes {
+    lines.push("node {node.name}: {describe_node(run, position)}")
+  }
+
+  for position, edge in plan.edges {
+    lines.push("edge {plan.edge_name(edge)}: {describe_edge(run.relay.channel(position))}")
+  }
+
+  lines.join("\n")
+}
+
+pub fn is_success(run: Run) -> Bool {
+  every node in 0..run.exits.size {
+    run.exits[node] is some(:exited(0)) or was_cut_off(run, node)
+  }
+}
+
+// Whether the node ended only because all of its consumers had exited, as `yes` does in
+// `yes | head`.
+fn was_cut_off(run: Run, node: Size) -> Bool {
+  outputs = run.relay.outputs[node]
+  exit = run.exits[node] else return false
+  is_sigpipe(exit)
+    and not outputs.is_empty()
+    and outputs.all(place => run.relay.at(place).state is :cut)
+}
+
+fn is_sigpipe(exit: Exit) -> Bool {
+  exit == :killed(sigpipe) or exit == :exited(shell_signal_base + sigpipe)
+}
+
+fn describe_node(run: Run, node: Size) -> Text {
+  exit = run.exits[node] else return "not started"
+  ending = match exit {
+    :exited(code) => "exit {code}"
+    :killed(signal) => "killed by signal {signal}"
+    :unknown => "exit unknown"
+  }
+
+  if was_cut_off(run, node) { "{ending}, after its consumers exited" } else { ending }
+}
+
+fn describe_edge(channel: Channel) -> Text {
+  var description = if channel.sent == 1 { "1 byte" } else { "{channel.sent} bytes" }
+  if channel.state is :cut { description.add(", cut") }
+  description
+}
