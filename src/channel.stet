@@ -10,6 +10,10 @@ pub type Channel {
   pub readonly buffer: Buffer,
   pub readonly state: State = :open,
   pub readonly sent: Int = 0,  // How many bytes have been written to the consumer.
+
+  // How many of the buffer's bytes are in lines that have ended. Keeping count saves searching a
+  // long line again at each read.
+  whole_lines_size: Size = 0,
 }
 
 pub fn Channel.new(bound: Bound) -> Channel { Channel { buffer: Buffer.new(bound) } }
@@ -19,14 +23,24 @@ pub fn Channel.is_done(self) -> Bool { @state is not :open and @buffer.size == 0
 
 pub fn Channel.holds_producer(self) -> Bool { @state is :open and @buffer.room() == 0 }
 
+// Returns the bytes that a line merge may start on. A line waits until it's whole, so that a slow
+// producer doesn't keep the merge from its other inputs, unless it can't grow any further here.
+pub fn Channel.ready_lines(self) -> [u8] {
+  if @whole_lines_size > 0 { return @buffer.front().first_items(@whole_lines_size) }
+  if @state is :open and @buffer.room() > 0 { return [] }
+  @buffer.front()
+}
+
 pub fn Channel.push(edit self, bytes: [u8]) {
   require @state is :open
 
+  if bytes.find_last('\n') is some(at) { @whole_lines_size = @buffer.size + at + 1 }
   @buffer.push(bytes)
 }
 
 pub fn Channel.mark_sent(edit self, count: Size) {
   @buffer.discard(count)
+  @whole_lines_size = max(@whole_lines_size - count, 0)
   @sent += count
 }
 
@@ -39,4 +53,5 @@ pub fn Channel.end(edit self) {
 pub fn Channel.cut(edit self) {
   @state = :cut
   @buffer = Buffer.new(@buffer.bound)
+  @whole_lines_size = 0
 }

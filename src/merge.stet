@@ -1,20 +1,31 @@
 // Joins the edges that lead to one command into the single stream that it reads.
 import ./channel { Channel }
-import ./plan { Bound }
+import ./plan { Bound, MergeRule }
+
+// One write takes no more than a pipe holds, so there's no need to look further for a line's end.
+const max_line_search = 64 << 10
 
 pub type Merge {
+  rule: MergeRule,
   pub readonly inputs: List<Channel>,
   sent: Int = 0,
 
   // For each input, what `sent` was just after its latest byte.
   sent_through: List<Int>,
+
+  // The input that the latest byte came from, and whether that byte left a line unfinished.
+  latest: Size = 0,
+  is_mid_line: Bool = false,
+
+  is_closed: Bool = false,
 } where sent_through.size == inputs.size
 
 // The bytes that should be written to the command next, and the input that they're from.
 pub data Offer { input: Size, bytes: [u8] }
 
-pub fn Merge.new(bounds: [Bound]) -> Merge {
+pub fn Merge.new(rule: MergeRule, bounds: [Bound]) -> Merge {
   Merge {
+    rule,
     inputs: bounds.map(bound => Channel.new(bound)),
     sent_through: List.filled(bounds.size, 0),
   }
@@ -25,11 +36,43 @@ pub fn Merge.push(edit self, input: Size, bytes: [u8]) { @inputs[input].push(byt
 pub fn Merge.end(edit self, input: Size) { @inputs[input].end() }
 
 // Whether the command has been sent all that it will ever get.
-pub fn Merge.is_done(self) -> Bool { @inputs.all(channel => channel.is_done()) }
+pub fn Merge.is_done(self) -> Bool {
+  @inputs.all(channel => channel.is_done()) and @offer() is none
+}
 
 pub fn Merge.offer(self) -> Offer? {
+  if @is_closed { return none }
+  match @rule {
+    :concat => @offer_in_order()
+    :lines if @is_mid_line => @offer_rest_of_line()
+    :lines => @offer_new_lines()
+  }
+}
+
+fn Merge.offer_in_order(self) -> Offer? {
   input = try @inputs.find_where(channel => not channel.is_done())
-  bytes = @inputs[input].buffer.front()
+  offer_of(input, @inputs[input].buffer.front())
+}
+
+// This stops at the end of the line, so that one busy input can't keep the others waiting.
+fn Merge.offer_rest_of_line(self) -> Offer? {
+  channel = @inputs[@latest]
+  if channel.is_done() { return Offer { input: @latest, bytes: "\n" } }
+  bytes = channel.buffer.front().first_items(max_line_search)
+  offer_of(@latest, bytes.first_items(bytes.find_or_end('\n') + 1))
+}
+
+// The inputs take turns.
+fn Merge.offer_new_lines(self) -> Offer? {
+  for step in 1..=@inputs.size {
+    input = (@latest + step) % @inputs.size
+    if offer_of(input, @inputs[input].ready_lines()) is some(offer) { return offer }
+  }
+
+  none
+}
+
+fn offer_of(input: Size, bytes: [u8]) -> Offer? {
   if bytes.is_empty() { none } else { Offer { input, bytes } }
 }
 
@@ -37,15 +80,23 @@ pub fn Merge.offer(self) -> Offer? {
 pub fn Merge.mark_sent(edit self, count: Size) {
   require @offer() is some(offered) and 1 <= count <= offered.bytes.size
 
-  input = (@offer() else panic("there's an offer")).input
-  @inputs[input].mark_sent(count)
+  offer = @offer() else panic("there's an offer")
+  input = offer.input
+  ends_line = offer.bytes[count - 1] == '\n'
+  @latest = input
+  @is_mid_line = not ends_line
   @sent += count
+
+  // All that a finished input offers is the newline that its last line lacked.
+  if @inputs[input].is_done() { return }
+  @inputs[input].mark_sent(count)
   @sent_through[input] = @sent
 }
 
 // Records that the command has exited, and left the last `unread` bytes that it was sent in its
 // pipe. That cuts each edge that it didn't read to the end.
 pub fn Merge.close(edit self, unread: Int) {
+  @is_closed = true
   for input in 0..@inputs.size {
     was_read = @sent_through[input] <= @sent - unread
     if not (@inputs[input].is_done() and was_read) { @inputs[input].cut() }

@@ -13,7 +13,7 @@ fn Merge.drain(edit self, step: Size = 100) -> Text {
 fn Merge.states(self) -> List<channel.State> { @inputs.map(input => input.state) }
 
 test "concat passes on each input in full before the next" {
-  var merge = Merge.new([8, 8])
+  var merge = Merge.new(:concat, [8, 8])
   merge.push(1, "second")
   merge.end(1)
   expect merge.drain() == ""
@@ -27,7 +27,7 @@ test "concat passes on each input in full before the next" {
 }
 
 test "an exit cuts the edges whose bytes were left unread" {
-  var merge = Merge.new([8, 8, 8])
+  var merge = Merge.new(:concat, [8, 8, 8])
   for input, text in ["ab", "cd", ""] {
     merge.push(input, text)
     merge.end(input)
@@ -40,10 +40,57 @@ test "an exit cuts the edges whose bytes were left unread" {
 }
 
 test "an exit cuts an edge that's still open, or that still holds bytes" {
-  var merge = Merge.new([2, 2])
+  var merge = Merge.new(:concat, [2, 2])
   merge.push(1, "ab")
   merge.end(1)
   merge.close(0)
   expect merge.states() == [:cut, :cut]
   expect merge.is_done() and merge.offer() is none
+}
+
+test "an unfinished line doesn't keep other inputs waiting" {
+  var merge = Merge.new(:lines, [8, 8])
+  merge.push(0, "a\n\nbb")
+  expect merge.drain() == "a\n\n"
+  merge.push(1, "c\n")
+  expect merge.drain() == "c\n"
+  merge.push(0, "b\n")
+  expect merge.drain() == "bbb\n"
+}
+
+test "a line that's longer than its buffer has the merge to itself until it ends" {
+  var merge = Merge.new(:lines, [4, 4])
+  merge.push(0, "aaaa")
+  expect merge.drain() == "aaaa"
+  merge.push(1, "b\n")
+  merge.push(0, "aa")
+  expect merge.drain() == "aa"
+  merge.push(0, "\nc\n")
+  expect merge.drain() == "\nb\nc\n"
+}
+
+test "inputs take turns even if the command reads a byte at a time" {
+  var merge = Merge.new(:lines, [8, 8])
+  merge.push(0, "a\nb\n")
+  merge.push(1, "x\ny\n")
+  expect merge.drain(step: 1) == "x\na\ny\nb\n"
+}
+
+test "a last line gets the newline that it lacks, which no edge counts" {
+  var merge = Merge.new(:lines, [8, 8, 8])
+  for input, text in ["", "a", "b"] {
+    merge.push(input, text)
+    merge.end(input)
+  }
+
+  expect merge.drain() == "a\nb\n" and merge.is_done()
+  expect merge.inputs.map(input => input.sent) == [0, 1, 1]
+}
+
+test "a command that exits in the middle of a line is offered no more" {
+  var merge = Merge.new(:lines, [2])
+  merge.push(0, "ab")
+  expect merge.drain() == "ab"
+  merge.close(0)
+  expect merge.offer() is none
 }

@@ -25,7 +25,8 @@ pub fn Relay.new(plan: Plan) -> Relay {
     places.push(place)
   }
 
-  Relay { merges: bounds.map(inputs => Merge.new(inputs)), outputs, places }
+  merges = List.filled_by(plan.nodes.size, node => Merge.new(plan.nodes[node].rule, bounds[node]))
+  Relay { merges, outputs, places }
 }
 
 pub fn Relay.at(self, place: Place) -> read Channel { @merges[place.consumer].inputs[place.input] }

@@ -70,10 +70,14 @@ fn Run.read_from(edit self, node: Size) {
   }
 }
 
+// Makes up to one write for each input, so that a wide merge doesn't take a round for each.
 fn Run.write_to(edit self, node: Size) {
-  offer = @relay.merges[node].offer() else return
-  count = Commands.write(node, offer.bytes)
-  if count > 0 { @relay.mark_sent(node, count) }
+  for _ in 0..@relay.merges[node].inputs.size {
+    offer = @relay.merges[node].offer() else return
+    count = Commands.write(node, offer.bytes)
+    if count == 0 { return }
+    @relay.mark_sent(node, count)
+  }
 }
 
 fn Run.collect_endings(edit self) {

@@ -100,3 +100,21 @@ node killed: kill -9 $$
 END
 expect_line err 'node missing: exit 127'
 expect_line err 'node killed: killed by signal 9'
+
+# A diamond with a slow branch, whose lines meet again whole and in order.
+run 0 <<'END'
+buffer 1000
+node numbers: cat numbers
+node slow: sleep 0.3; sed 's/^/slow /'
+node fast: sed 's/^/fast /'
+node both: cat
+edge numbers -> slow
+edge numbers -> fast
+edge slow -> both
+edge fast -> both
+merge both lines
+END
+sed -n 's/^slow //p' out | cmp - numbers
+sed -n 's/^fast //p' out | cmp - numbers
+[ "$(wc -l < out)" = 400000 ]
+expect_line err 'edge fast -> both: 2288895 bytes'
