@@ -76,6 +76,22 @@ fn offer_of(input: Size, bytes: [u8]) -> Offer? {
   if bytes.is_empty() { none } else { Offer { input, bytes } }
 }
 
+// If there's nothing to offer, returns the inputs whose next bytes could change that.
+pub fn Merge.awaited_inputs(self) -> List<Size> {
+  if @offer() is not none { return [] }
+  var unfinished = List<Size>()
+  for input, channel in @inputs {
+    if not channel.is_done() { unfinished.push(input) }
+  }
+
+  match @rule {
+    :concat => unfinished.truncate(1)
+    :lines => if @is_mid_line { unfinished.retain(input => input == @latest) }
+  }
+
+  unfinished
+}
+
 // Records that the first `count` bytes of the current offer were written.
 pub fn Merge.mark_sent(edit self, count: Size) {
   require @offer() is some(offered) and 1 <= count <= offered.bytes.size

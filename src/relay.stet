@@ -12,21 +12,24 @@ pub data Place { consumer: Size, input: Size }
 pub type Relay {
   pub readonly merges: List<Merge>,         // One for each node.
   pub readonly outputs: List<List<Place>>,  // The edges that leave each node.
+  producers: List<List<Size>>,              // The node behind each input of each merge.
   places: List<Place>,                      // One for each edge.
 }
 
 pub fn Relay.new(plan: Plan) -> Relay {
   var bounds = List.filled(plan.nodes.size, List<Bound>())
+  var producers = List.filled(plan.nodes.size, List<Size>())
   var outputs = List.filled(plan.nodes.size, List<Place>()), places = List<Place>()
   for edge in plan.edges {
     place = Place { consumer: edge.to, input: bounds[edge.to].size }
     bounds[edge.to].push(edge.bound)
+    producers[edge.to].push(edge.from)
     outputs[edge.from].push(place)
     places.push(place)
   }
 
   merges = List.filled_by(plan.nodes.size, node => Merge.new(plan.nodes[node].rule, bounds[node]))
-  Relay { merges, outputs, places }
+  Relay { merges, outputs, producers, places }
 }
 
 pub fn Relay.at(self, place: Place) -> read Channel { @merges[place.consumer].inputs[place.input] }
@@ -37,6 +40,16 @@ pub fn Relay.channel(self, edge: Size) -> read Channel { @at(@places[edge]) }
 // Whether a consumer is still waiting for more of the node's output.
 pub fn Relay.wants_output(self, node: Size) -> Bool {
   @outputs[node].any(place => @at(place).state is :open)
+}
+
+// The consumers whose full buffers are holding the node back.
+pub fn Relay.holding_consumers(self, node: Size) -> List<Size> {
+  @outputs[node].filter(place => @at(place).holds_producer()).map(place => place.consumer)
+}
+
+// The producers that the node's merge is waiting for.
+pub fn Relay.awaited_producers(self, node: Size) -> List<Size> {
+  @merges[node].awaited_inputs().map(input => @producers[node][input])
 }
 
 // How many bytes may be read from the node now. Every consumer gets all of them, so the fullest
