@@ -34,7 +34,10 @@ fn main() -> u8 {
   var run = Run.new(plan), processes = Processes.new()
   with Commands = edit processes {
     run.execute(plan) catch e {
-      return report_error(runner_failed, "couldn't start {e.name}: {e.reason}")
+      return report_error(runner_failed, match e {
+        runner.StartFailure(start) => "couldn't start {start.name}: {start.reason}"
+        io.Error(cause) => "couldn't spill to disk: {cause}"
+      })
     }
   }
 

@@ -62,8 +62,14 @@ fn Merge.offer_rest_of_line(self) -> Offer? {
   offer_of(@latest, bytes.first_items(bytes.find_or_end('\n') + 1))
 }
 
-// The inputs take turns.
+// The inputs take turns, except that the largest spill goes first. Otherwise an input with many
+// long lines could fall further behind at each turn, until it filled the disk.
 fn Merge.offer_new_lines(self) -> Offer? {
+  if @inputs.find_max_by(channel => channel.spill.size) is some(behind)
+      and @inputs[behind].spill.size > 0 {
+    return offer_of(behind, @inputs[behind].ready_lines())
+  }
+
   for step in 1..=@inputs.size {
     input = (@latest + step) % @inputs.size
     if offer_of(input, @inputs[input].ready_lines()) is some(offer) { return offer }

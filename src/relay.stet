@@ -53,11 +53,12 @@ pub fn Relay.awaited_producers(self, node: Size) -> List<Size> {
 }
 
 // How many bytes may be read from the node now. Every consumer gets all of them, so the fullest
-// buffer decides.
-pub fn Relay.read_limit(self, node: Size) -> Size {
+// buffer decides. But if the node is stuck, its full buffers spill instead.
+pub fn Relay.read_limit(self, node: Size, is_stuck: Bool = false) -> Size {
   var limit: Size = max_read
   for place in @outputs[node] {
     channel = @at(place)
+    if is_stuck and channel.holds_producer() { continue }
     if channel.state is :open { limit = min(limit, channel.buffer.room()) }
   }
 

@@ -25,6 +25,12 @@ test "the fullest buffer holds the producer back" {
   expect relay.read_limit(0) == 1
 }
 
+test "a stuck producer is limited only by the buffers that aren't full" {
+  var relay = split()
+  relay.push_output(0, "ab")
+  expect relay.read_limit(0, is_stuck: true) == 3
+}
+
 test "a consumer that has exited holds nothing back" {
   var relay = split()
   relay.push_output(0, "ab")

@@ -55,6 +55,7 @@ fn describe_node(run: Run, node: Size) -> Text {
 
 fn describe_edge(channel: Channel) -> Text {
   var description = if channel.sent == 1 { "1 byte" } else { "{channel.sent} bytes" }
+  if channel.spilled > 0 { description.add(", {channel.spilled} spilled to disk") }
   if channel.state is :cut { description.add(", cut") }
   description
 }

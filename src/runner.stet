@@ -1,5 +1,6 @@
 // Starts a plan's commands, and moves bytes between them until they've all exited.
 import ./commands { Commands, Exit, Pipe }
+import ./deadlock
 import ./plan { Plan }
 import ./relay { Relay }
 
@@ -40,11 +41,12 @@ fn Run.start(edit self, position: Size, node: plan.Node) {
 }
 
 fn Run.step(edit self) {
-  wanted = @open_pipes.filter(pipe => @can_use(pipe))
+  is_stuck = deadlock.stuck_producers(@relay)
+  wanted = @open_pipes.filter(pipe => @can_use(pipe, is_stuck))
   if Commands.wait(wanted) is :ready(pipes) {
     for pipe in pipes {
       match pipe {
-        :output(node) => @read_from(node)
+        :output(node) => @read_from(node, is_stuck[node])
         :input(node) => @write_to(node)
       }
     }
@@ -55,16 +57,16 @@ fn Run.step(edit self) {
 }
 
 // A producer is held back just by not being read, since it then blocks once its own pipe is full.
-fn Run.can_use(self, pipe: Pipe) -> Bool {
+fn Run.can_use(self, pipe: Pipe, is_stuck: [Bool]) -> Bool {
   match pipe {
-    :output(node) => @relay.read_limit(node) > 0
+    :output(node) => @relay.read_limit(node, is_stuck[node]) > 0
     :input(node) => @relay.merges[node].offer() is not none
   }
 }
 
-fn Run.read_from(edit self, node: Size) {
+fn Run.read_from(edit self, node: Size, is_stuck: Bool) {
   @chunk.clear()
-  match Commands.read(node, edit @chunk, @relay.read_limit(node)) {
+  match Commands.read(node, edit @chunk, @relay.read_limit(node, is_stuck)) {
     :ok => @relay.push_output(node, @chunk)
     :ended => @relay.end_output(node)
   }
