@@ -1,0 +1,176 @@
+// Simulated commands with tiny pipes, which run at uneven speeds. They record what the runner reads
+// and writes, so that a test can judge it from outside.
+import random
+import ./commands { Commands, Ending, Exit, Pipe }
+import ./plan { Plan }
+
+// `source` writes its text. `sort` reads everything before it writes, and `head` exits after that
+// many bytes. `count` reads everything, and then writes one short line.
+pub type Program = source(Text) | cat | sort | count | head(Size)
+
+pub data Process {
+  program: Program,
+  pipe_size: Size,
+  slowness: Size,
+  input: List<u8> = [],
+  output: List<u8> = [],
+  unwritten: List<u8> = [],
+  written: Size = 0,
+  consumed: Size = 0,
+  has_read_end: Bool = false,
+  is_input_closed: Bool = false,
+  is_output_closed: Bool = false,
+  exit: Exit? = none,
+
+  // What the runner has read from it, written to it, and been told about it.
+  produced: List<u8> = [],
+  received: List<u8> = [],
+  is_known_ended: Bool = false,
+  is_known_exited: Bool = false,
+}
+
+pub shared type FakeCommands {
+  pub plan: Plan,
+  pub processes: List<Process>,
+  pub rng: random.Rng,
+
+  // The pipes that the runner is waiting for, from a wait until its next call.
+  pub awaited: List<Pipe>? = none,
+}
+
+// Every byte but a newline shows which of up to seven nodes wrote it, and roughly where.
+fn stamp(node: Size, position: Size) -> u8 { u8(32 * (node + 1) + position % 32) }
+
+pub fn writer_of(byte: u8) -> Int { Int(byte) / 32 - 1 }
+
+// Does one read or write of at most `amount` bytes, or exits. Returns false if it's blocked.
+fn Process.step(edit self, node: Size, is_sink: Bool, amount: Size) -> Bool {
+  if @exit is not none { return false }
+  is_holding = @program is :sort | :count and not @has_read_end
+  if not @unwritten.is_empty() and not is_holding { return @write(node, is_sink, amount) }
+
+  wanted = if @program is :head(limit) { min(amount, limit - @consumed) } else { amount }
+  if @has_read_end or wanted == 0 {
+    @exit = :exited(0)
+  } else if @program is :source(text) {
+    @unwritten.extend(text)
+    @has_read_end = true
+  } else if not @input.is_empty() {
+    count = min(wanted, @input.size)
+    if @program is not :count { @unwritten.extend(@input[..count]) }
+    @input.remove_range(0, count)
+    @consumed += count
+  } else if @is_input_closed {
+    if @program is :count { @unwritten.extend("n\n") }
+    @has_read_end = true
+  } else {
+    return false
+  }
+
+  true
+}
+
+fn Process.write(edit self, node: Size, is_sink: Bool, amount: Size) -> Bool {
+  if @is_output_closed {
+    @exit = :killed(13)
+    return true
+  }
+
+  count = min(min(amount, @unwritten.size), @pipe_size - @output.size)
+  for byte in @unwritten[..count] {
+    if not is_sink {
+      @output.push(if byte == '\n' { byte } else { stamp(node, @written) })
+    }
+
+    @written += 1
+  }
+
+  @unwritten.remove_range(0, count)
+  count > 0
+}
+
+fn Process.has_unreported_exit(self) -> Bool { @exit is not none and not @is_known_exited }
+
+fn FakeCommands.step(edit self, node: Size) -> Bool {
+  is_sink = not @plan.edges.any(edge => edge.from == node)
+  amount = 1 + @rng.below(8)
+  @processes[node].step(node, is_sink, amount)
+}
+
+fn FakeCommands.is_ready(self, pipe: Pipe) -> Bool {
+  match pipe {
+    :output(node) => not @processes[node].output.is_empty() or @processes[node].exit is not none
+    :input(node) => @processes[node].input.size < @processes[node].pipe_size
+  }
+}
+
+pub FakeCommands is Commands {
+  fn start(self, _node: Size, _command: Str, _input: Bool, _output: Bool) -> Commands.start {
+    :started
+  }
+
+  fn wait(edit self, pipes: [Pipe]) -> Commands.wait {
+    @awaited = pipes.list()
+    loop {
+      var may_move = false
+      for node in 0..@processes.size {
+        is_dawdling = @rng.below(@processes[node].slowness) > 0
+        if is_dawdling { continue }
+        if @step(node) { may_move = true }
+      }
+
+      ready = pipes.filter(pipe => @is_ready(pipe))
+      if not ready.is_empty() or @processes.any(process => process.has_unreported_exit()) {
+        return :ready(ready)
+      }
+
+      for node in 0..@processes.size {
+        if not may_move { may_move = @step(node) }
+      }
+
+      if not may_move { panic("the run has locked up") }
+    }
+  }
+
+  fn read(edit self, node: Size, edit into: List<u8>, max_bytes: Size) -> Commands.read {
+    @awaited = none
+    edit process = @processes[node]
+    if process.is_output_closed { panic("a closed output was read") }
+    if process.output.is_empty() and process.exit is not none {
+      process.is_known_ended = true
+      return :ended
+    }
+
+    count = min(max_bytes, process.output.size)
+    into.extend(process.output[..count])
+    process.produced.extend(process.output[..count])
+    process.output.remove_range(0, count)
+    :ok
+  }
+
+  fn write(edit self, node: Size, bytes: [u8]) -> Size {
+    @awaited = none
+    edit process = @processes[node]
+    if process.is_input_closed { panic("a closed input was written") }
+    taken = bytes.first_items(process.pipe_size - process.input.size)
+    process.input.extend(taken)
+    process.received.extend(taken)
+    taken.size
+  }
+
+  fn close(edit self, pipe: Pipe) {
+    match pipe {
+      :output(node) => @processes[node].is_output_closed = true
+      :input(node) => @processes[node].is_input_closed = true
+    }
+  }
+
+  fn next_ending(edit self) -> Ending? {
+    @awaited = none
+    node = try @processes.find_where(process => process.has_unreported_exit())
+    edit process = @processes[node]
+    process.is_known_exited = true
+    process.is_input_closed = true
+    Ending { node, exit: try process.exit, unread: process.input.size }
+  }
+}
