@@ -1,6 +1,6 @@
 // What the runner needs from the commands that it runs. Each is known by its node's position.
 
-pub type Exit = exited(Int) | killed(Int) | unknown
+pub type Exit = exited(Int) | killed(Int) | stopped | unknown
 
 // `unread` counts the bytes that were written to the command, and that it never read.
 pub data Ending { node: Size, exit: Exit, unread: Int }
@@ -24,5 +24,9 @@ pub port Commands {
   write(node: Size, bytes: [u8]) -> Size
 
   close(pipe: Pipe)
+
+  // Begins to end the command, without closing its input. Its Ending comes later, as usual.
+  stop(node: Size)
+
   next_ending() -> Ending?
 }

@@ -1,6 +1,7 @@
 // Simulated commands with tiny pipes, which run at uneven speeds. They record what the runner reads
 // and writes, so that a test can judge it from outside.
 import random
+import sim
 import ./commands { Commands, Ending, Exit, Pipe }
 import ./plan { Plan }
 
@@ -17,6 +18,7 @@ pub data Process {
   unwritten: List<u8> = [],
   written: Size = 0,
   consumed: Size = 0,
+  is_started: Bool = false,
   has_read_end: Bool = false,
   is_input_closed: Bool = false,
   is_output_closed: Bool = false,
@@ -33,6 +35,7 @@ pub shared type FakeCommands {
   pub plan: Plan,
   pub processes: List<Process>,
   pub rng: random.Rng,
+  pub is_stopping: Bool = false,
 
   // The pipes that the runner is waiting for, from a wait until its next call.
   pub awaited: List<Pipe>? = none,
@@ -45,7 +48,7 @@ pub fn writer_of(byte: u8) -> Int { Int(byte) / 32 - 1 }
 
 // Does one read or write of at most `amount` bytes, or exits. Returns false if it's blocked.
 fn Process.step(edit self, node: Size, is_sink: Bool, amount: Size) -> Bool {
-  if @exit is not none { return false }
+  if not @is_started or @exit is not none { return false }
   is_holding = @program is :sort | :count and not @has_read_end
   if not @unwritten.is_empty() and not is_holding { return @write(node, is_sink, amount) }
 
@@ -105,7 +108,9 @@ fn FakeCommands.is_ready(self, pipe: Pipe) -> Bool {
 }
 
 pub FakeCommands is Commands {
-  fn start(self, _node: Size, _command: Str, _input: Bool, _output: Bool) -> Commands.start {
+  fn start(edit self, node: Size, _command: Str, _input: Bool, _output: Bool) -> Commands.start {
+    if sim.should_fail("start") { return :failed("too many processes") }
+    @processes[node].is_started = true
     :started
   }
 
@@ -163,6 +168,11 @@ pub FakeCommands is Commands {
       :output(node) => @processes[node].is_output_closed = true
       :input(node) => @processes[node].is_input_closed = true
     }
+  }
+
+  fn stop(edit self, node: Size) {
+    @is_stopping = true
+    if @processes[node].exit is none { @processes[node].exit = :stopped }
   }
 
   fn next_ending(edit self) -> Ending? {

@@ -3,9 +3,11 @@
 // Runs the graph of commands that a file describes.
 import cli
 import io
+import sockets
 import system
 import ./commands { Commands }
 import ./graph_file
+import ./plan { Plan }
 import ./processes { Processes }
 import ./report
 import ./runner { Run }
@@ -13,6 +15,9 @@ import ./runner { Run }
 const command_failed: u8 = 1
 const bad_graph: u8 = 2
 const runner_failed: u8 = 3
+
+// How long the runner may take to stop its commands and report, after a signal.
+const stop_time = 20s
 
 // Runs a graph of commands, and relays bytes between them through bounded buffers.
 data Options { graph: cli.File }
@@ -23,6 +28,19 @@ fn report_error(exit_code: u8, message: Str) -> u8 {
   io.report(exit_code, "pipegraph: {system.unquoted_line(message)}")
 }
 
+fn run_plan(plan: Plan) -> u8 {
+  var run = Run.new(plan), processes = Processes.new()
+  with Commands = edit processes {
+    run.execute(plan) catch failure {
+      io.print_error(report.text(plan, run))
+      return report_error(runner_failed, report.describe_failure(failure))
+    }
+  }
+
+  io.print_error(report.text(plan, run))
+  if report.is_success(run) { 0 } else { command_failed }
+}
+
 fn main() -> u8 {
   options = cli.read<Options>("pipegraph") catch e { return cli.report(e) }
   text = io.read_text(options.graph.path()) catch e { return report_error(bad_graph, "{e}") }
@@ -31,16 +49,9 @@ fn main() -> u8 {
     return report_error(bad_graph, place + e.message)
   }
 
-  var run = Run.new(plan), processes = Processes.new()
-  with Commands = edit processes {
-    run.execute(plan) catch e {
-      return report_error(runner_failed, match e {
-        runner.StartFailure(start) => "couldn't start {start.name}: {start.reason}"
-        io.Error(cause) => "couldn't spill to disk: {cause}"
-      })
-    }
-  }
+  (exit_code, received) = sockets.until_signal([:int, :term, :hup], stop_time, () => run_plan(plan))
 
-  io.print_error(report.text(plan, run))
-  if report.is_success(run) { 0 } else { command_failed }
+  // Shells expect a program to end by the signal that it received.
+  if received is some(signal) { Signals.exit_with_signal(signal) }
+  exit_code
 }

@@ -49,3 +49,17 @@ test "only a SIGPIPE is excused when the consumer exits first" with scenarios {
     expect run_command("job") == CommandResult { exit_code, stderr: expected }
   })
 }
+
+test "if a command can't be started, the others are stopped" with scenarios {
+  with_graph("node a: produce\nnode b: broken\nedge a -> b", () => {
+    Exec.register("/bin/sh", Script { steps: [:sleep(1h)] }, ["produce"])
+    Exec.register("/bin/sh", Script { runnable: false }, ["broken"])
+    expected = """
+      node a: stopped by the runner
+      node b: not started
+      edge a -> b: 0 bytes, cut
+      pipegraph: couldn't start b: /bin/sh can't be run
+      """
+    expect run_command("job") == CommandResult { exit_code: 3, stderr: expected + "\n" }
+  })
+}

@@ -8,6 +8,9 @@ import net
 import tasks
 import ./commands { Commands, Ending, Exit, Pipe }
 
+// How long a command has between SIGTERM and SIGKILL.
+const stop_grace = 2s
+
 type Ends { reader: net.Conn, writer: net.Conn }
 
 pub type Processes {
@@ -48,7 +51,8 @@ fn Processes.spawn(edit self, node: Size, command: Str, has_input: Bool, has_out
     :failed(cause) => fail StartFailure { reason: "{cause.error()}" }
   }
 
-  if not @running.add(node, started) { panic("a node is started only once") }
+  stop = exec.StopOptions { grace: stop_grace }
+  if not @running.add(node, started, stop: stop) { panic("a node is started only once") }
   if take input is some(ends) { @inputs[node] = ends }
   if take output is some(ends) { @outputs[node] = take ends.reader }
 }
@@ -73,6 +77,7 @@ fn exit_of(outcome: exec.RunResult) -> Exit {
   match outcome.status {
     :exited(code) => :exited(code)
     :killed(signal) => :killed(signal)
+    :canceled => :stopped
     else => :unknown
   }
 }
@@ -126,6 +131,8 @@ pub Processes is Commands {
   }
 
   fn close(self, pipe: Pipe) { Net.close(@conn(pipe)) }
+
+  fn stop(edit self, node: Size) { @running.stop(node) }
 
   fn next_ending(edit self) -> Ending? {
     :exited(node, outcome) = (try @running.next()) else panic("std/children holds no streams")

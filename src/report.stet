@@ -2,7 +2,7 @@
 import ./channel { Channel }
 import ./commands { Exit }
 import ./plan { Plan }
-import ./runner { Run }
+import ./runner { Failure, Run }
 
 const sigpipe = 13
 
@@ -20,6 +20,14 @@ pub fn text(plan: Plan, run: Run) -> Text {
   }
 
   lines.join("\n")
+}
+
+pub fn describe_failure(failure: Failure) -> Text {
+  match failure {
+    :interrupted => "the run was interrupted"
+    :cannot_start(name, reason) => "couldn't start {name}: {reason}"
+    :cannot_spill(cause) => "couldn't spill to disk: {cause}"
+  }
 }
 
 pub fn is_success(run: Run) -> Bool {
@@ -47,6 +55,7 @@ fn describe_node(run: Run, node: Size) -> Text {
   ending = match exit {
     :exited(code) => "exit {code}"
     :killed(signal) => "killed by signal {signal}"
+    :stopped => "stopped by the runner"
     :unknown => "exit unknown"
   }
 

@@ -1,14 +1,18 @@
 // Starts a plan's commands, and moves bytes between them until they've all exited.
+import io
+import tasks
 import ./commands { Commands, Exit, Pipe }
 import ./deadlock
 import ./plan { Plan }
 import ./relay { Relay }
 
-pub data StartFailure { name: Text, reason: Text }
+// Why a run was given up.
+pub type Failure = interrupted | cannot_start(name: Text, reason: Text) | cannot_spill(io.Error)
 
 pub type Run {
   pub readonly relay: Relay,
   pub readonly exits: List<Exit?>,  // For each node, or none if it hasn't exited.
+  started: Size = 0,
   running: Size = 0,
   open_pipes: List<Pipe> = [],
   chunk: List<u8> = [],  // The latest read. It's kept to reuse its memory.
@@ -20,22 +24,50 @@ pub fn Run.new(plan: Plan) -> Run {
   run
 }
 
+// Whether or not this fails, no command is running when it returns.
 pub fn Run.execute(edit self, plan: Plan) {
+  @run_to_end(plan) catch failure {
+    tasks.uncanceled(forever, () => @stop())
+    fail failure
+  }
+}
+
+fn Run.run_to_end(edit self, plan: Plan) {
   for position, node in plan.nodes { @start(position, node) }
-  while @running > 0 { @step() }
+  while @running > 0 {
+    if tasks.is_canceled() { fail Failure.interrupted }
+    @step() catch cause {
+      fail if tasks.is_canceled() { Failure.interrupted } else { Failure.cannot_spill(cause) }
+    }
+  }
+}
+
+// This closes no pipes, since a consumer would take that for the true end of its input, and might
+// save or send a partial result.
+fn Run.stop(edit self) {
+  for node in 0..@started {
+    if @exits[node] is none { Commands.stop(node) }
+  }
+
+  for node in @started..@exits.size { @relay.mark_exited(node, 0) }
+  while @running > 0 {
+    _ = Commands.wait([])
+    @collect_endings()
+  }
 }
 
 fn Run.start(edit self, position: Size, node: plan.Node) {
   has_input = not @relay.merges[position].inputs.is_empty()
   has_output = not @relay.outputs[position].is_empty()
   match Commands.start(position, node.command, has_input, has_output) {
-    :started => @running += 1
-    :failed(reason) => fail StartFailure { name: node.name, reason }
-    :timed_out | :canceled | :malformed => {
-      fail StartFailure { name: node.name, reason: "its start was interrupted" }
-    }
+    :started => {}
+    _ if tasks.is_canceled() => fail Failure.interrupted
+    :failed(reason) => fail Failure.cannot_start(node.name, reason)
+    :timed_out | :canceled | :malformed => fail Failure.cannot_start(node.name, "no answer came")
   }
 
+  @started += 1
+  @running += 1
   if has_input { @open_pipes.push(:input(position)) }
   if has_output { @open_pipes.push(:output(position)) }
 }

@@ -4,6 +4,7 @@ import random
 import sim { always }
 import system { FakeDisk, FakeEnv }
 import ./fake_commands { FakeCommands, Process, Program, writer_of }
+import ./graph_file
 import ./plan { Edge, MergeRule, Node }
 
 fn disk_with_temp_folder() -> FakeDisk {
@@ -118,6 +119,7 @@ fn is_within_bounds(shape: Shape) -> Bool {
 }
 
 fn holds_only_behind_full_buffers() -> Bool {
+  if Commands.is_stopping { return true }  // A run that has been given up relays nothing more.
   awaited = Commands.awaited else return true
   Commands.plan.edges.all(edge => {
     Commands.processes[edge.from].is_output_closed
@@ -175,4 +177,36 @@ test "every rule holds at every step of a run" (seed: u32, shape: Shape) { check
 test "a thousand different graphs all run to their end" {
   set_time_limit(120s)
   for seed in 0..1000 { check_run(u32(seed), :anything) }
+}
+
+test "if a start or the disk fails, no consumer takes part of its input for the whole" {
+  plan = graph_file.parse("""
+    buffer 4
+    node source: x
+    node first: x
+    node second: x
+    node both: x
+    edge source -> first
+    edge source -> second
+    edge first -> both
+    edge second -> both
+    merge both concat
+    """)
+  programs: List<Program> = [:source("xxxxxxx\n".repeat(8)), :cat, :cat, :sort]
+  Commands.plan = plan
+  Commands.processes = programs.map(program => Process { program, pipe_size: 4, slowness: 1 })
+
+  var run = Run.new(plan)
+  watch(:anything, () => simulate(only: [:error], () => {
+    run.execute(plan) catch failure {
+      expect failure is not :interrupted
+      expect run.exits[3] == if failure is :cannot_spill(_) { some(:stopped) } else { none }
+      return
+    }
+
+    expect run.relay.channel(3).spilled > 0 and Commands.processes[3].consumed == 128
+  }))
+
+  expect Commands.processes.all(process => process.is_started == process.is_known_exited)
+  expect_honest_edges(plan, run)
 }

@@ -1,0 +1,50 @@
+#!/bin/sh
+# Stops the built program partway through a run.
+set -eu
+
+fail() { echo "$1"; cat err; exit 1; }
+expect_line() { grep -qxE -- "$1" err || fail "expected '$1'"; }
+
+# The runner is always busy here. Its consumer ignores SIGTERM, and would commit if its input ended.
+cat > job <<'END'
+node endless: yes
+node loader: (trap '' TERM; head -c 1000000; touch ready; cat; touch committed) > /dev/null; true
+node stubborn: trap '' TERM; echo $$ > pid; exec sleep 60
+edge endless -> loader
+END
+timeout 60 "$PROGRAM" job 2> err &
+runner=$!
+for _ in $(seq 300); do
+  if [ -e ready ] && [ -s pid ]; then break; fi
+  sleep 0.1
+done
+
+kill -TERM "$runner"
+code=0
+wait "$runner" 2> /dev/null || code=$?
+[ "$code" = 143 ] || fail "expected exit code 143, but got $code"
+expect_line 'node endless: stopped by the runner'
+expect_line 'node stubborn: stopped by the runner'
+expect_line 'edge endless -> loader: [0-9]+ bytes, cut'
+expect_line 'pipegraph: the run was interrupted'
+if kill -0 "$(cat pid)" 2> /dev/null; then fail "a command is still running"; fi
+
+# This diamond has to spill, and has nowhere to do it.
+cat > job <<'END'
+node numbers: seq 1000000
+node first: cat
+node second: cat
+node loader: cat > /dev/null; touch committed
+edge numbers -> first
+edge numbers -> second
+edge first -> loader
+edge second -> loader
+merge loader concat
+END
+code=0
+TMPDIR="$PWD/missing" timeout 60 "$PROGRAM" job 2> err || code=$?
+[ "$code" = 3 ] || fail "expected exit code 3, but got $code"
+expect_line "pipegraph: couldn't spill to disk: .*"
+
+sleep 0.3
+[ ! -e committed ] || fail "a consumer took partial input for the whole"
