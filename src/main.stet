@@ -1,4 +1,4 @@
-// pipegraph GRAPH
+// pipegraph [--progress TIME] GRAPH
 //
 // Runs the graph of commands that a file describes.
 import cli
@@ -9,8 +9,9 @@ import ./commands { Commands }
 import ./graph_file
 import ./plan { Plan }
 import ./processes { Processes }
+import ./progress { Interval }
 import ./report
-import ./runner { Run }
+import ./runner { Failure, Run }
 
 const command_failed: u8 = 1
 const bad_graph: u8 = 2
@@ -20,24 +21,37 @@ const runner_failed: u8 = 3
 const stop_time = 20s
 
 // Runs a graph of commands, and relays bytes between them through bounded buffers.
-data Options { graph: cli.File }
+data Options {
+  graph: cli.File,      // the file that describes the graph
+  progress: Interval?,  // log each edge's throughput and stalls this often, as in 5s
+}
 
-Options is cli.Cli { graph as "GRAPH" }
+Options is cli.Cli { graph as "GRAPH", progress as "--progress TIME" }
+
+// Logs records as JSON. With `logging.JsonLogger`, error messages would become JSON too.
+data JsonRecords {}
+
+JsonRecords is Log {
+  forward is_enabled, line
+  fn record(self, record: system.LogRecord) { Log.line(record.json(Clock.now())) }
+}
 
 fn report_error(exit_code: u8, message: Str) -> u8 {
   io.report(exit_code, "pipegraph: {system.unquoted_line(message)}")
 }
 
-fn run_plan(plan: Plan) -> u8 {
-  var run = Run.new(plan), processes = Processes.new()
-  with Commands = edit processes {
-    run.execute(plan) catch failure {
-      io.print_error(report.text(plan, run))
-      return report_error(runner_failed, report.describe_failure(failure))
-    }
+fn run_plan(plan: Plan, log_every: Interval?) -> u8 {
+  var run = Run.new(plan, log_every), processes = Processes.new()
+  var failure: Failure? = none
+  with Commands = edit processes, Log = JsonRecords {} {
+    run.execute(plan) catch e { failure = e }
   }
 
   io.print_error(report.text(plan, run))
+  if failure is some(cause) {
+    return report_error(runner_failed, report.describe_failure(cause))
+  }
+
   if report.is_success(run) { 0 } else { command_failed }
 }
 
@@ -49,7 +63,8 @@ fn main() -> u8 {
     return report_error(bad_graph, place + e.message)
   }
 
-  (exit_code, received) = sockets.until_signal([:int, :term, :hup], stop_time, () => run_plan(plan))
+  (exit_code, received) =
+    sockets.until_signal([:int, :term, :hup], stop_time, () => { run_plan(plan, options.progress) })
 
   // Shells expect a program to end by the signal that it received.
   if received is some(signal) { Signals.exit_with_signal(signal) }

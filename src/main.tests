@@ -1,5 +1,6 @@
 // These tests run the real main on a simulated machine.
 import exec { Script }
+import json { Json }
 import server/scenarios { CommandResult, run_command }
 
 fn with_graph(text: Str, scene: fn()) {
@@ -61,5 +62,37 @@ test "if a command can't be started, the others are stopped" with scenarios {
       pipegraph: couldn't start b: /bin/sh can't be run
       """
     expect run_command("job") == CommandResult { exit_code: 3, stderr: expected + "\n" }
+  })
+}
+
+data Record is Json { msg: Text, edge: Text, bytes: Int?, buffered: Int?, held_ms: Int? }
+
+fn summary(line: Str) -> Text {
+  record = json.decode<Record>(line)
+  if record.held_ms is some(ms) { return "{record.msg} {record.edge}: {(ms + 500) / 1000}s" }
+  "{record.msg} {record.edge}: {record.bytes else -1} sent, {record.buffered else -1} buffered"
+}
+
+test "progress records show a stall, and then the bytes that follow it" with scenarios {
+  text = "node a: late\nnode b: eager\nnode c: consume\nedge a -> c\nedge b -> c buffer 10"
+  with_graph("{text}\nmerge c concat", () => {
+    Exec.register("/bin/sh", Script { steps: [:sleep(150s)] }, ["late"])
+    Exec.register("/bin/sh", Script { steps: [:stdout("x".repeat(15))] }, ["eager"])
+    Exec.register("/bin/sh", Script { steps: [:read_to_end] }, ["consume"])
+    lines = run_command("--progress 100s job").stderr.lines()
+    expect lines.filter(line => line.starts_with("\{")).map(line => summary(line)) == [
+      "throughput a -> c: 0 sent, 0 buffered",
+      "throughput b -> c: 0 sent, 10 buffered",
+      "stall b -> c: 100s",
+      "throughput b -> c: 15 sent, 0 buffered",
+      "stall b -> c: 50s",
+    ]
+  })
+}
+
+test "an interval of no time is refused" with scenarios {
+  with_graph("node a: x", () => {
+    outcome = run_command("--progress 0s job")
+    expect outcome.exit_code == 2 and outcome.stderr.contains("must be at least 1ms")
   })
 }

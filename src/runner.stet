@@ -4,6 +4,7 @@ import tasks
 import ./commands { Commands, Exit, Pipe }
 import ./deadlock
 import ./plan { Plan }
+import ./progress { Interval, Progress }
 import ./relay { Relay }
 
 // Why a run was given up.
@@ -12,14 +13,20 @@ pub type Failure = interrupted | cannot_start(name: Text, reason: Text) | cannot
 pub type Run {
   pub readonly relay: Relay,
   pub readonly exits: List<Exit?>,  // For each node, or none if it hasn't exited.
+  progress: Progress?,
   started: Size = 0,
   running: Size = 0,
   open_pipes: List<Pipe> = [],
   chunk: List<u8> = [],  // The latest read. It's kept to reuse its memory.
 }
 
-pub fn Run.new(plan: Plan) -> Run {
-  var run = Run { relay: Relay.new(plan), exits: List.filled(plan.nodes.size, none) }
+pub fn Run.new(plan: Plan, log_every: Interval? = none) -> Run {
+  var run = Run {
+    relay: Relay.new(plan),
+    exits: List.filled(plan.nodes.size, none),
+    progress: log_every.map(interval => Progress.new(plan, interval)),
+  }
+
   run.chunk.reserve(relay.max_read)
   run
 }
@@ -36,7 +43,7 @@ fn Run.run_to_end(edit self, plan: Plan) {
   for position, node in plan.nodes { @start(position, node) }
   while @running > 0 {
     if tasks.is_canceled() { fail Failure.interrupted }
-    @step() catch cause {
+    @step(plan) catch cause {
       fail if tasks.is_canceled() { Failure.interrupted } else { Failure.cannot_spill(cause) }
     }
   }
@@ -72,20 +79,41 @@ fn Run.start(edit self, position: Size, node: plan.Node) {
   if has_output { @open_pipes.push(:output(position)) }
 }
 
-fn Run.step(edit self) {
+fn Run.step(edit self, plan: Plan) {
   is_stuck = deadlock.stuck_producers(@relay)
-  wanted = @open_pipes.filter(pipe => @can_use(pipe, is_stuck))
-  if Commands.wait(wanted) is :ready(pipes) {
-    for pipe in pipes {
-      match pipe {
-        :output(node) => @read_from(node, is_stuck[node])
-        :input(node) => @write_to(node)
-      }
+  for pipe in @wait(plan, is_stuck) {
+    match pipe {
+      :output(node) => @read_from(node, is_stuck[node])
+      :input(node) => @write_to(node)
     }
   }
 
   @collect_endings()
   @close_finished_pipes()
+  if edit @progress is some(progress) and (progress.time_left() <= 0s or @running == 0) {
+    progress.log(@relay)
+  }
+}
+
+// Returns the pipes that are worth trying.
+fn Run.wait(edit self, plan: Plan, is_stuck: [Bool]) -> List<Pipe> {
+  wanted = @open_pipes.filter(pipe => @can_use(pipe, is_stuck))
+  edit progress = @progress else return wait_for(wanted)
+
+  began = Clock.monotonic()
+  ready = tasks.limit_waits(progress.time_left(), () => wait_for(wanted))
+  waited = Clock.monotonic() - began
+  for position, edge in plan.edges {
+    if @relay.channel(position).holds_producer() and not is_stuck[edge.from] {
+      progress.add_stall(position, waited)
+    }
+  }
+
+  ready
+}
+
+fn wait_for(pipes: [Pipe]) -> List<Pipe> {
+  if Commands.wait(pipes) is :ready(ready) { ready } else { [] }
 }
 
 // A producer is held back just by not being read, since it then blocks once its own pipe is full.
