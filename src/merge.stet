@@ -5,6 +5,9 @@ import ./plan { Bound, MergeRule }
 // One write takes no more than a pipe holds, so there's no need to look further for a line's end.
 const max_line_search = 64 << 10
 
+// One write to the command, all of whose bytes are from one input.
+data Write { input: Size, last_byte: u8 }
+
 pub type Merge {
   rule: MergeRule,
   pub readonly inputs: List<Channel>,
@@ -18,7 +21,17 @@ pub type Merge {
   is_mid_line: Bool = false,
 
   is_closed: Bool = false,
+  writes: ProofOnly<List<Write>> = proof_only([]),
 } where sent_through.size == inputs.size
+  // A line merge only changes to another input after a newline.
+  claim if @rule is :lines {
+    every i in 1..@writes.size {
+      @writes[i - 1].last_byte == '\n' or @writes[i].input == @writes[i - 1].input
+    }
+  }
+  claim if @writes.last() is some(write) {
+    @latest == write.input and @is_mid_line == (write.last_byte != '\n')
+  }
 
 // The bytes that should be written to the command next, and the input that they're from.
 pub data Offer { input: Size, bytes: [u8] }
@@ -41,6 +54,21 @@ pub fn Merge.is_done(self) -> Bool {
 }
 
 pub fn Merge.offer(self) -> Offer? {
+  // An offer is the oldest bytes of its input, or a newline once that input has no more.
+  claim if result is some(offer) {
+    channel = @inputs[offer.input]
+    if channel.is_done() {
+      @rule is :lines and offer.bytes == "\n".bytes
+    } else {
+      channel.buffer.contents().starts_with(offer.bytes)
+    }
+  }
+
+  // Concat never passes over an input that may have more.
+  claim if @rule is :concat and result is some(offer) {
+    every earlier in 0..offer.input { @inputs[earlier].is_done() }
+  }
+
   if @is_closed { return none }
   match @rule {
     :concat => @offer_in_order()
@@ -100,13 +128,16 @@ pub fn Merge.awaited_inputs(self) -> List<Size> {
 
 // Records that the first `count` bytes of the current offer were written.
 pub fn Merge.mark_sent(edit self, count: Size) {
-  require @offer() is some(offered) and 1 <= count <= offered.bytes.size
+  claim if (old self).offer() is some(offered) {
+    @writes == old @writes + [Write { input: offered.input, last_byte: offered.bytes[count - 1] }]
+  }
 
-  offer = @offer() else panic("there's an offer")
+  offer = @offer() else panic("only offered bytes are written")
   input = offer.input
-  ends_line = offer.bytes[count - 1] == '\n'
+  last_byte = offer.bytes[count - 1]
+  @writes = proof_only(@writes + [Write { input, last_byte }])
   @latest = input
-  @is_mid_line = not ends_line
+  @is_mid_line = last_byte != '\n'
   @sent += count
 
   // All that a finished input offers is the newline that its last line lacked.

@@ -12,9 +12,19 @@ pub data Node { name: Text, command: Text, rule: MergeRule = :concat }
 // `from` and `to` are positions in the list of nodes.
 pub data Edge { from: Size, to: Size, bound: Bound }
 
-// Only `Plan.new` makes one, so it never has a cycle.
-pub type Plan { pub readonly nodes: List<Node>, pub readonly edges: List<Edge> }
-  where edges.all(edge => edge.from < nodes.size and edge.to < nodes.size)
+pub type Plan {
+  pub readonly nodes: List<Node>,
+  pub readonly edges: List<Edge>,
+  consumers_first: ProofOnly<List<u32>>,
+} where edges.all(edge => edge.from < nodes.size and edge.to < nodes.size)
+  // There's no cycle, since following any edge leads to an earlier place in one list.
+  claim every edge in @edges {
+    rank(@consumers_first, edge.to) < rank(@consumers_first, edge.from)
+  }
+
+spec fn rank(order: [u32], node: Int) -> Int {
+  order.find_where(other => Int(other) == node) else order.size
+}
 
 // Each of these nodes feeds the next, and the last feeds the first.
 pub data Cycle { names: List<Text> }
@@ -24,11 +34,22 @@ pub fn Plan.new(take nodes: List<Node>, take edges: List<Edge>) -> Plan {
 
   arcs: List<(Int, Int)> = edges.map(edge => (edge.from, edge.to))
   feeds = graph.Graph.from_edges(nodes.size, arcs) else panic("the graph has over 2^30 parts")
-  _ = feeds.reverse_toposort() catch cycle {
+  order = feeds.reverse_toposort() catch cycle {
     fail Cycle { names: cycle.nodes.map(node => nodes[node].name) }
   }
 
-  Plan { nodes, edges }
+  prove every i in 0..edges.size { rank(order, edges[i].to) < rank(order, edges[i].from) } by {
+    spec edge = edges[i]
+    prove arcs[i].0 == edge.from and arcs[i].1 == edge.to
+    prove feeds.has_edge(edge.from, u32.wrap(edge.to))
+    prove order.has(u32(edge.from))
+    spec at = rank(order, edge.from)
+    prove at < order.size and Int(order[at]) == edge.from
+    prove feeds.all_successors_in(edge.from, order, at)
+    prove any j in 0..at { Int(order[j]) == edge.to }
+  }
+
+  Plan { nodes, edges, consumers_first: proof_only(order) }
 }
 
 pub fn Plan.edge_name(self, edge: Edge) -> Text {

@@ -55,6 +55,17 @@ pub fn Relay.awaited_producers(self, node: Size) -> List<Size> {
 // How many bytes may be read from the node now. Every consumer gets all of them, so the fullest
 // buffer decides. But if the node is stuck, its full buffers spill instead.
 pub fn Relay.read_limit(self, node: Size, is_stuck: Bool = false) -> Size {
+  // A producer is held back only by a full buffer, on an edge that hasn't been cut.
+  claim (result == 0)
+    == (not is_stuck and any place in @outputs[node] {
+      @at(place).state is :open and @at(place).buffer.size == @at(place).buffer.bound
+    })
+
+  // What's read fits in every buffer, unless the producer is stuck.
+  claim is_stuck or every place in @outputs[node] {
+    @at(place).state is not :open or @at(place).buffer.size + result <= @at(place).buffer.bound
+  }
+
   var limit: Size = max_read
   for place in @outputs[node] {
     channel = @at(place)
