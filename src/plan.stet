@@ -40,13 +40,7 @@ pub fn Plan.new(take nodes: List<Node>, take edges: List<Edge>) -> Plan {
 
   prove every i in 0..edges.size { rank(order, edges[i].to) < rank(order, edges[i].from) } by {
     spec edge = edges[i]
-    prove arcs[i].0 == edge.from and arcs[i].1 == edge.to
     prove feeds.has_edge(edge.from, u32.wrap(edge.to))
-    prove order.has(u32(edge.from))
-    spec at = rank(order, edge.from)
-    prove at < order.size and Int(order[at]) == edge.from
-    prove feeds.all_successors_in(edge.from, order, at)
-    prove any j in 0..at { Int(order[j]) == edge.to }
   }
 
   Plan { nodes, edges, consumers_first: proof_only(order) }
