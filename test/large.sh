@@ -1,0 +1,42 @@
+#!/bin/sh
+# Runs a long stream, a wide graph and a deep one through the built program.
+set -eu
+
+run() { timeout 120 "$PROGRAM" job > out 2> err || { tail err; exit 1; }; }
+
+# The merged stream is over 4 GiB.
+cat > job <<'END'
+node source: yes 012345678901234567890123456789012345678 | head -c 2200000000
+node left: cat
+node right: cat
+node count: wc -lc
+edge source -> left
+edge source -> right
+edge left -> count
+edge right -> count
+merge count lines
+END
+run
+read -r lines bytes < out
+[ "$lines $bytes" = "110000000 4400000000" ] || { cat out; exit 1; }
+grep -qx 'edge right -> count: 2200000000 bytes' err
+
+seq 50000 > numbers
+
+{
+  echo 'node source: cat numbers'
+  echo 'node all: cksum'
+  echo 'merge all concat'
+  for i in $(seq 150); do
+    printf 'node n%d: cat\nedge source -> n%d\nedge n%d -> all\n' "$i" "$i" "$i"
+  done
+} > job
+run
+for _ in $(seq 150); do cat numbers; done | cksum | diff - out
+
+{
+  echo 'node n0: cat numbers'
+  for i in $(seq 150); do printf 'node n%d: cat\nedge n%d -> n%d\n' "$i" "$((i - 1))" "$i"; done
+} > job
+run
+cmp numbers out
