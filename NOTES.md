@@ -18,3 +18,21 @@
 4. A producer is held back only while the buffer of a consumer that's still running is full.
 5. A line merge never puts one input's bytes inside another's line.
 6. The runner never locks up, whatever the graph's shape and however slow a branch is.
+
+## Other rules
+- An edge's count is the bytes written to its consumer's pipe. If it's cut, some may have gone unread.
+- A bound covers the runner's own buffer. The system's pipe at each end of an edge holds more.
+- Once all of a command's consumers have exited, its output is closed. If it then dies of SIGPIPE, or
+  exits with 141, that isn't a failure. Nor is a cut edge.
+- A command that fails doesn't stop the others. Its consumers see their input end, as in a shell.
+- A consumer that closes its input but keeps running holds its producer back until it exits.
+- On SIGINT, SIGTERM or SIGHUP, or when the runner gives up, each running command's process group
+  gets SIGTERM, and SIGKILL within 2 seconds. No input is closed first, so no consumer takes part of
+  its input for the whole. The report is still printed, and a signal then ends the runner.
+- Commands share the runner's standard error, folder and environment. They have no controlling
+  terminal, so they can't prompt for a password.
+- The output of several nodes with no edge out isn't merged by any rule, so it may be interleaved.
+- The runner can't see a wait outside the graph, as on a named pipe, so it can't break a lock-up
+  that goes through one.
+- A name has only ASCII letters, digits, `_`, `-` and `.`. A second edge between the same two nodes is
+  a mistake, and so is a merge rule for a node with no inputs.

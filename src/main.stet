@@ -64,7 +64,7 @@ fn main() -> u8 {
   }
 
   (exit_code, received) =
-    sockets.until_signal([:int, :term, :hup], stop_time, () => { run_plan(plan, options.progress) })
+    sockets.until_signal([:int, :term, :hup], stop_time, () => run_plan(plan, options.progress))
 
   // Shells expect a program to end by the signal that it received.
   if received is some(signal) { Signals.exit_with_signal(signal) }
