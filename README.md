@@ -67,7 +67,8 @@ Proved:
 
 Only tested:
 - That runs don't lock up, and that a spill happens only in a circle of waits and keeps its order.
-- The loop that moves bytes between those parts and the commands, and so that they arrive complete.
+- That bytes arrive complete. That rests on the loop that moves them between the commands and the
+  proved parts, and on each edge being connected to the right nodes.
 - Reading the graph file, finding the cut edges, the report, the logs and stopping on a signal.
 
 The tests run over a thousand random graphs of simulated commands, and check the bounds, the order,

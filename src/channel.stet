@@ -29,6 +29,11 @@ pub fn Channel.new(bound: Bound) -> Channel {
 
 // Whether nothing more will come out.
 pub fn Channel.is_done(self) -> Bool {
+  // A merge passes over an edge that's done, so that must never leave bytes behind.
+  claim if result {
+    @state is :ended | :cut and @buffer.contents() == [] and @spill.size == 0
+  }
+
   @state is not :open and @buffer.size == 0 and @spill.size == 0
 }
 
