@@ -39,6 +39,9 @@ pub shared type FakeCommands {
 
   // The pipes that the runner is waiting for, from a wait until its next call.
   pub awaited: List<Pipe>? = none,
+
+  // How things stood when the latest wait began, which is when the runner chose what to read.
+  pub at_last_wait: List<Process> = [],
 }
 
 // Every byte but a newline shows which of up to seven nodes wrote it, and roughly where.
@@ -116,6 +119,7 @@ pub FakeCommands is Commands {
 
   fn wait(edit self, pipes: [Pipe]) -> Commands.wait {
     @awaited = pipes.list()
+    @at_last_wait = @processes
     loop {
       var may_move = false
       for node in 0..@processes.size {

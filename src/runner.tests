@@ -6,6 +6,7 @@ import system { FakeDisk, FakeEnv }
 import ./fake_commands { FakeCommands, Process, Program, writer_of }
 import ./graph_file
 import ./plan { Edge, MergeRule, Node }
+import ./traffic { Traffic }
 
 fn disk_with_temp_folder() -> FakeDisk {
   var disk = FakeDisk.new()
@@ -82,50 +83,45 @@ fn set_up(seed: u32, shape: Shape) -> Plan {
   plan
 }
 
-// The bytes of `stream` that came along this edge, without a newline that a line merge added.
-fn share_of(edge: Edge, stream: [u8]) -> List<u8> {
-  var share = List<u8>(), writer = -1
-  for byte in stream {
-    if byte != '\n' { writer = writer_of(byte) }
-    if writer == edge.from { share.push(byte) }
-  }
-
-  producer = Commands.processes[edge.from]
-  may_add_newline = producer.is_known_ended and Commands.plan.nodes[edge.to].rule is :lines
-  if may_add_newline and share.size == producer.produced.size + 1 and share.last() == '\n' {
-    _ = share.pop()
-  }
-
-  share
-}
-
-fn arrived(edge: Edge) -> List<u8> { share_of(edge, Commands.processes[edge.to].received) }
-
-// How many bytes the runner has read for a consumer that's still running, and not passed on.
-fn in_transit(edge: Edge) -> Int {
-  if Commands.processes[edge.to].is_known_exited { return 0 }
-  Commands.processes[edge.from].produced.size - arrived(edge).size
+fn traffic() -> Traffic {
+  Traffic { plan: Commands.plan, processes: Commands.processes }
 }
 
 fn is_in_order() -> Bool {
-  Commands.plan.edges.all(edge => Commands.processes[edge.from].produced.starts_with(arrived(edge)))
+  now = traffic()
+  now.plan.edges.all(edge => now.processes[edge.from].produced.starts_with(now.arrived(edge)))
 }
 
+// An edge that's over its bound got none of its bytes since the last wait, unless it was then in a
+// circle of waits.
 fn is_within_bounds(shape: Shape) -> Bool {
-  Commands.plan.edges.all(edge => {
-    may_spill = shape is :anything and Commands.plan.edges.count(other => other.to == edge.to) > 1
-    may_spill or in_transit(edge) <= edge.bound
+  now = traffic()
+  now.plan.edges.all(edge => {
+    if now.in_transit(edge).size <= edge.bound { return true }
+    then = Traffic { plan: now.plan, processes: Commands.at_last_wait }
+    has_grown = now.processes[edge.from].produced.size > then.processes[edge.from].produced.size
+    may_spill = shape is :anything and now.plan.edges.count(other => other.to == edge.to) > 1
+    may_spill and (not has_grown or then.is_in_circle(edge))
   })
 }
 
 fn holds_only_behind_full_buffers() -> Bool {
   if Commands.is_stopping { return true }  // A run that has been given up relays nothing more.
   awaited = Commands.awaited else return true
-  Commands.plan.edges.all(edge => {
-    Commands.processes[edge.from].is_output_closed
+  now = traffic()
+  now.plan.edges.all(edge => {
+    now.processes[edge.from].is_output_closed
       or awaited.has(:output(edge.from))
-      or Commands.plan.edges.any(full => full.from == edge.from and in_transit(full) >= full.bound)
+      or now.plan.edges.any(other => other.from == edge.from and now.is_full(other))
   })
+}
+
+// The runner waits to write to just those commands that it has something for.
+fn feeds_whoever_it_can() -> Bool {
+  if Commands.is_stopping { return true }
+  awaited = Commands.awaited else return true
+  now = traffic()
+  every node in 0..now.processes.size { awaited.has(:input(node)) == now.can_feed(node) }
 }
 
 fn follows_merge_rule(node: Size) -> Bool {
@@ -144,19 +140,26 @@ fn follows_merge_rules() -> Bool {
   every node in 0..Commands.processes.size { follows_merge_rule(node) }
 }
 
+fn watch_bytes<E>(work: fn() fails E) {
+  always(is_in_order, () => always(follows_merge_rules, work))
+}
+
+fn watch_pipes<E>(work: fn() fails E) {
+  always(holds_only_behind_full_buffers, () => always(feeds_whoever_it_can, work))
+}
+
 fn watch<E>(shape: Shape, work: fn() fails E) {
-  always(is_in_order, () => always(follows_merge_rules, () => {
-    always(() => is_within_bounds(shape), () => always(holds_only_behind_full_buffers, work))
-  }))
+  watch_bytes(() => watch_pipes(() => always(() => is_within_bounds(shape), work)))
 }
 
 fn expect_honest_edges(plan: Plan, run: Run) {
+  now = traffic()
   for position, edge in plan.edges {
     channel = run.relay.channel(position)
-    (producer, consumer) = (Commands.processes[edge.from], Commands.processes[edge.to])
+    (producer, consumer) = (now.processes[edge.from], now.processes[edge.to])
     got_everything = producer.is_known_ended
-      and share_of(edge, consumer.received[..consumer.consumed]).size == producer.written
-    expect channel.sent == arrived(edge).size
+      and now.share_of(edge, consumer.received[..consumer.consumed]).size == producer.written
+    expect channel.sent == now.arrived(edge).size
     if channel.state is not :cut { expect got_everything }
     if consumer.has_read_end { expect channel.state is :ended }
   }

@@ -62,4 +62,21 @@ END
 echo 6000000 | diff - out
 if grep -q spilled err; then fail "a slow branch spilled"; fi
 
+# This circle ends once `header` has its megabyte. From then on the merge is only slow, so the other
+# 22 MB have to wait for it, and not on disk.
+run <<'END'
+node numbers: cat numbers
+node header: head -c 1000000 | wc -c
+node body: cat
+node all: read -r size; echo "$size"; sleep 1; cat
+edge numbers -> header
+edge numbers -> body
+edge header -> all
+edge body -> all
+merge all concat
+END
+{ echo 1000000; cat numbers; } | cmp - out
+spilled=$(sed -n 's/^edge body -> all: 22888896 bytes, \([0-9]*\) spilled to disk$/\1/p' err)
+[ "$spilled" -lt 1500000 ] || fail "the spill grew after its circle had ended"
+
 [ -z "$(ls -A spills)" ] || fail "a temporary file was left behind"
