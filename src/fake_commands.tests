@@ -5,14 +5,25 @@ import sim
 import ./commands { Commands, Ending, Exit, Pipe }
 import ./plan { Plan }
 
-// `source` writes its text. `sort` reads everything before it writes, and `head` exits after that
-// many bytes. `count` reads everything, and then writes one short line.
-pub type Program = source(Text) | cat | sort | count | head(Size)
+pub type Program =
+  | source(Text)  // Writes its text.
+  | cat
+  | sort              // Reads everything before it writes.
+  | count             // Reads everything, and then writes one short line.
+  | head(Size)        // Copies that many bytes, and exits.
+  | banner(Text)      // Writes its text before it reads anything, and then copies its input.
+  | deaf(Size, Text)  // Reads that many bytes, closes its input, and then writes its text.
+  | mute(Size)        // Copies that many bytes, closes its output, and then reads the rest.
+
+// A command fails with this exit after this many steps, and loses what it hadn't yet written.
+pub data Crash { steps: Size, exit: Exit }
 
 pub data Process {
   program: Program,
   pipe_size: Size,
   slowness: Size,
+  crash: Crash? = none,
+  steps: Size = 0,
   input: List<u8> = [],
   output: List<u8> = [],
   unwritten: List<u8> = [],
@@ -20,9 +31,13 @@ pub data Process {
   consumed: Size = 0,
   is_started: Bool = false,
   has_read_end: Bool = false,
+  has_printed_text: Bool = false,
+  has_ended_output: Bool = false,
+  exit: Exit? = none,
+
+  // Whether the runner has closed its end of each pipe.
   is_input_closed: Bool = false,
   is_output_closed: Bool = false,
-  exit: Exit? = none,
 
   // What the runner has read from it, written to it, and been told about it.
   produced: List<u8> = [],
@@ -52,27 +67,54 @@ pub fn writer_of(byte: u8) -> Int { Int(byte) / 32 - 1 }
 // Does one read or write of at most `amount` bytes, or exits. Returns false if it's blocked.
 fn Process.step(edit self, node: Size, is_sink: Bool, amount: Size) -> Bool {
   if not @is_started or @exit is not none { return false }
-  is_holding = @program is :sort | :count and not @has_read_end
-  if not @unwritten.is_empty() and not is_holding { return @write(node, is_sink, amount) }
-
-  wanted = if @program is :head(limit) { min(amount, limit - @consumed) } else { amount }
-  if @has_read_end or wanted == 0 {
-    @exit = :exited(0)
-  } else if @program is :source(text) {
-    @unwritten.extend(text)
-    @has_read_end = true
-  } else if not @input.is_empty() {
-    count = min(wanted, @input.size)
-    if @program is not :count { @unwritten.extend(@input[..count]) }
-    @input.remove_range(0, count)
-    @consumed += count
-  } else if @is_input_closed {
-    if @program is :count { @unwritten.extend("n\n") }
-    @has_read_end = true
-  } else {
-    return false
+  if @crash is some(crash) and crash.steps == @steps {
+    @exit = crash.exit
+    return true
   }
 
+  is_holding = @program is :sort | :count and not @has_read_end
+  has_moved = if @unwritten.is_empty() or is_holding {
+    @go_on(amount)
+  } else {
+    @write(node, is_sink, amount)
+  }
+
+  if has_moved { @steps += 1 }
+  has_moved
+}
+
+// The runner holds the reading end of an input too. So to close its input, a command only has to
+// stop reading.
+fn Process.go_on(edit self, amount: Size) -> Bool {
+  match @program {
+    _ if @has_read_end => @exit = :exited(0)
+    :head(limit) | :deaf(limit, _) | :mute(limit) if @consumed < limit =>
+      return @read(min(amount, limit - @consumed))
+    :source(text) | :banner(text) | :deaf(_, text) if not @has_printed_text => {
+      @unwritten.extend(text)
+      @has_printed_text = true
+    }
+    :source(_) | :head(_) | :deaf(_, _) => @exit = :exited(0)
+    :mute(_) if not @has_ended_output => @has_ended_output = true
+    :cat | :sort | :count | :banner(_) | :mute(_) => return @read(amount)
+  }
+
+  true
+}
+
+fn Process.read(edit self, amount: Size) -> Bool {
+  if @input.is_empty() {
+    if not @is_input_closed { return false }
+    if @program is :count { @unwritten.extend("n\n") }
+    @has_read_end = true
+    return true
+  }
+
+  count = min(amount, @input.size)
+  is_copying = @program is not :count | :deaf(_, _) and not @has_ended_output
+  if is_copying { @unwritten.extend(@input[..count]) }
+  @input.remove_range(0, count)
+  @consumed += count
   true
 }
 
@@ -95,6 +137,8 @@ fn Process.write(edit self, node: Size, is_sink: Bool, amount: Size) -> Bool {
   count > 0
 }
 
+fn Process.is_output_over(self) -> Bool { @has_ended_output or @exit is not none }
+
 fn Process.has_unreported_exit(self) -> Bool { @exit is not none and not @is_known_exited }
 
 fn FakeCommands.step(edit self, node: Size) -> Bool {
@@ -105,7 +149,7 @@ fn FakeCommands.step(edit self, node: Size) -> Bool {
 
 fn FakeCommands.is_ready(self, pipe: Pipe) -> Bool {
   match pipe {
-    :output(node) => not @processes[node].output.is_empty() or @processes[node].exit is not none
+    :output(node) => not @processes[node].output.is_empty() or @processes[node].is_output_over()
     :input(node) => @processes[node].input.size < @processes[node].pipe_size
   }
 }
@@ -145,7 +189,7 @@ pub FakeCommands is Commands {
     @awaited = none
     edit process = @processes[node]
     if process.is_output_closed { panic("a closed output was read") }
-    if process.output.is_empty() and process.exit is not none {
+    if process.output.is_empty() and process.is_output_over() {
       process.is_known_ended = true
       return :ended
     }

@@ -3,7 +3,7 @@
 import random
 import sim { always }
 import system { FakeDisk, FakeEnv }
-import ./fake_commands { FakeCommands, Process, Program, writer_of }
+import ./fake_commands { Crash, FakeCommands, Process, Program, writer_of }
 import ./graph_file
 import ./plan { Edge, MergeRule, Node }
 import ./traffic { Traffic }
@@ -20,6 +20,9 @@ with Fs, Disk, FileInfo, FileControl = disk_with_temp_folder(),
 
 // Only the last kind can need a spill. A tree has no diamonds, and short lines fit every buffer.
 type Shape = tree | short_lines | anything
+
+// Filters read before they write, keep their pipes open, and succeed. Unruly commands may not.
+type Cast = filters | unruly
 
 fn random_plan(edit rng: random.Rng, shape: Shape) -> Plan {
   node_count = 2 + rng.below(5)
@@ -58,23 +61,53 @@ fn random_text(edit rng: random.Rng, shape: Shape) -> Text {
   text
 }
 
-fn random_process(edit rng: random.Rng, shape: Shape, is_source: Bool) -> Process {
-  program: Program = match rng.below(8) {
-    _ if is_source => :source(random_text(edit rng, shape))
+fn random_program(edit rng: random.Rng, shape: Shape, cast: Cast) -> Program {
+  if cast is :unruly {
+    match rng.below(6) {
+      // An unfinished last line would run into the first line that's copied, and make a long one.
+      0 | 1 if shape is :short_lines => return :banner("xx\n".repeat(rng.below(20)))
+      0 | 1 => return :banner(random_text(edit rng, shape))
+      2 => return :deaf(rng.below(20), random_text(edit rng, shape))
+      3 => return :mute(rng.below(20))
+      else => {}
+    }
+  }
+
+  match rng.below(8) {
     0 => :sort
     1 => :count
     2 => :head(rng.below(40))
     else => :cat
   }
-
-  Process { program, pipe_size: 1 + rng.below(8), slowness: 1 + rng.below(2) * rng.below(10) }
 }
 
-fn set_up(seed: u32, shape: Shape) -> Plan {
+fn random_crash(edit rng: random.Rng, cast: Cast) -> Crash? {
+  if cast is :filters or rng.below(5) > 0 { return none }
+  exits: List<Exit> = [:exited(1), :exited(141), :killed(9), :killed(13)]
+  Crash { steps: rng.below(30), exit: exits[rng.below(exits.size)] }
+}
+
+fn random_process(edit rng: random.Rng, shape: Shape, cast: Cast, is_source: Bool) -> Process {
+  program: Program = if is_source {
+    :source(random_text(edit rng, shape))
+  } else {
+    random_program(edit rng, shape, cast)
+  }
+
+  Process {
+    program,
+    pipe_size: 1 + rng.below(8),
+    slowness: 1 + rng.below(2) * rng.below(10),
+    crash: random_crash(edit rng, cast),
+  }
+}
+
+fn set_up(seed: u32, shape: Shape, cast: Cast) -> Plan {
   var rng = random.new(seed), processes = List<Process>()
   plan = random_plan(edit rng, shape)
   for node in 0..plan.nodes.size {
-    processes.push(random_process(edit rng, shape, not plan.edges.any(edge => edge.to == node)))
+    is_source = not plan.edges.any(edge => edge.to == node)
+    processes.push(random_process(edit rng, shape, cast, is_source))
   }
 
   Commands.plan = plan
@@ -124,6 +157,27 @@ fn feeds_whoever_it_can() -> Bool {
   every node in 0..now.processes.size { awaited.has(:input(node)) == now.can_feed(node) }
 }
 
+// An input is finished once it has been sent everything, and an output once it has ended or all of
+// its consumers have exited. Each is closed before the next wait, and never sooner.
+fn closes_just_finished_pipes() -> Bool {
+  now = traffic()
+  is_waiting = Commands.awaited is not none and not Commands.is_stopping
+  now.plan.edges.all(edge => {
+    (producer, consumer) = (now.processes[edge.from], now.processes[edge.to])
+    is_output_finished = producer.is_known_ended
+      or now.plan.edges.all(out => out.from != edge.from or now.processes[out.to].is_known_exited)
+    is_input_finished = consumer.is_known_exited
+      or (now.plan.edges.all(into => into.to != edge.to or now.is_finished(into))
+        and not now.can_feed(edge.to))
+    is_closed_on_time(producer.is_output_closed, is_output_finished, is_waiting)
+      and is_closed_on_time(consumer.is_input_closed, is_input_finished, is_waiting)
+  })
+}
+
+fn is_closed_on_time(is_closed: Bool, is_finished: Bool, is_waiting: Bool) -> Bool {
+  if is_closed { is_finished } else { not (is_finished and is_waiting) }
+}
+
 fn follows_merge_rule(node: Size) -> Bool {
   stream = Commands.processes[node].received
   match Commands.plan.nodes[node].rule {
@@ -145,7 +199,9 @@ fn watch_bytes<E>(work: fn() fails E) {
 }
 
 fn watch_pipes<E>(work: fn() fails E) {
-  always(holds_only_behind_full_buffers, () => always(feeds_whoever_it_can, work))
+  always(holds_only_behind_full_buffers, () => always(feeds_whoever_it_can, () => {
+    always(closes_just_finished_pipes, work)
+  }))
 }
 
 fn watch<E>(shape: Shape, work: fn() fails E) {
@@ -165,21 +221,29 @@ fn expect_honest_edges(plan: Plan, run: Run) {
   }
 }
 
-fn check_run(seed: u32, shape: Shape) {
-  plan = set_up(seed, shape)
+fn check_run(seed: u32, shape: Shape, cast: Cast) {
+  plan = set_up(seed, shape, cast)
   var run = Run.new(plan)
   watch(shape, () => run.execute(plan))
   expect run.exits == Commands.processes.map(process => process.exit)
   expect run.exits.all(exit => exit is not none)
+  expect not Commands.is_stopping  // A command that fails doesn't stop the others.
   expect_honest_edges(plan, run)
 }
 
-test "every rule holds at every step of a run" (seed: u32, shape: Shape) { check_run(seed, shape) }
+test "every rule holds at every step of a run" (seed: u32, shape: Shape, cast: Cast) {
+  check_run(seed, shape, cast)
+}
 
 // Generated seeds lean toward a few small numbers, and the knottiest graphs are rare.
 test "a thousand different graphs all run to their end" {
   set_time_limit(120s)
-  for seed in 0..1000 { check_run(u32(seed), :anything) }
+  for seed in 0..1000 { check_run(u32(seed), :anything, :filters) }
+}
+
+test "so do a thousand whose commands write first, close a pipe early or fail" {
+  set_time_limit(120s)
+  for seed in 1000..2000 { check_run(u32(seed), :anything, :unruly) }
 }
 
 test "if a start or the disk fails, no consumer takes part of its input for the whole" {

@@ -37,6 +37,10 @@ pub fn Traffic.is_full(self, edge: Edge) -> Bool { @in_transit(edge).size >= edg
 
 fn Traffic.has_ended(self, edge: Edge) -> Bool { @processes[edge.from].is_known_ended }
 
+pub fn Traffic.is_finished(self, edge: Edge) -> Bool {
+  @has_ended(edge) and @in_transit(edge).is_empty()
+}
+
 fn Traffic.is_mid_line(self, node: Size) -> Bool {
   @plan.nodes[node].rule is :lines
     and @processes[node].received.last() is some(byte)
@@ -51,7 +55,7 @@ fn Traffic.next_inputs(self, node: Size) -> List<Edge> {
     return inputs.filter(edge => edge.from == writer_of(byte))
   }
 
-  unfinished = inputs.filter(edge => not (@has_ended(edge) and @in_transit(edge).is_empty()))
+  unfinished = inputs.filter(edge => not @is_finished(edge))
   if @plan.nodes[node].rule is :concat { unfinished.first_items(1).list() } else { unfinished }
 }
 
