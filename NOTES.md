@@ -23,7 +23,8 @@
 - An edge's count is the bytes written to its consumer's pipe. If it's cut, some may have gone unread.
 - A bound covers the runner's own buffer. The system's pipe at each end of an edge holds more.
 - Once all of a command's consumers have exited, its output is closed. If it then dies of SIGPIPE, or
-  exits with 141, that isn't a failure. Nor is a cut edge.
+  exits with 141, that isn't a failure. Nor is a cut edge. A SIGPIPE that comes sooner, or after the
+  command has ended its own output, is a failure.
 - A command that fails doesn't stop the others. Its consumers see their input end, as in a shell.
 - A consumer that closes its input but keeps running holds its producer back until it exits.
 - On SIGINT, SIGTERM or SIGHUP, or when the runner gives up, each running command's process group

@@ -39,6 +39,9 @@ pub data Process {
   is_input_closed: Bool = false,
   is_output_closed: Bool = false,
 
+  // Whether the runner closed the output while the command was running, and before its end.
+  was_cut_off: Bool = false,
+
   // What the runner has read from it, written to it, and been told about it.
   produced: List<u8> = [],
   received: List<u8> = [],
@@ -213,7 +216,11 @@ pub FakeCommands is Commands {
 
   fn close(edit self, pipe: Pipe) {
     match pipe {
-      :output(node) => @processes[node].is_output_closed = true
+      :output(node) => {
+        edit process = @processes[node]
+        process.is_output_closed = true
+        process.was_cut_off = process.exit is none and not process.is_known_ended
+      }
       :input(node) => @processes[node].is_input_closed = true
     }
   }

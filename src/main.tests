@@ -51,6 +51,23 @@ test "only a SIGPIPE is excused when the consumer exits first" with scenarios {
   })
 }
 
+test "a SIGPIPE isn't excused by a consumer that exits afterward" with scenarios {
+  text = "node a: late\nnode b: produce\nnode c: quit\nedge a -> c\nedge b -> c\nmerge c concat"
+  with_graph(text, () => {
+    Exec.register("/bin/sh", Script { steps: [:sleep(2s)] }, ["late"])
+    Exec.register("/bin/sh", Script { code: 141, steps: [:stdout("hi\n")] }, ["produce"])
+    Exec.register("/bin/sh", Script { steps: [:sleep(1s)] }, ["quit"])
+    expected = """
+      node a: exit 0
+      node b: exit 141
+      node c: exit 0
+      edge a -> c: 0 bytes, cut
+      edge b -> c: 0 bytes, cut
+      """
+    expect run_command("job") == CommandResult { exit_code: 1, stderr: expected + "\n" }
+  })
+}
+
 test "if a command can't be started, the others are stopped" with scenarios {
   with_graph("node a: produce\nnode b: broken\nedge a -> b", () => {
     Exec.register("/bin/sh", Script { steps: [:sleep(1h)] }, ["produce"])

@@ -31,19 +31,13 @@ pub fn describe_failure(failure: Failure) -> Text {
 }
 
 pub fn is_success(run: Run) -> Bool {
-  every node in 0..run.exits.size {
-    run.exits[node] is some(:exited(0)) or was_cut_off(run, node)
-  }
+  every node in 0..run.exits.size { run.exits[node] is some(:exited(0)) or is_excused(run, node) }
 }
 
 // Whether the node ended only because all of its consumers had exited, as `yes` does in
 // `yes | head`.
-fn was_cut_off(run: Run, node: Size) -> Bool {
-  outputs = run.relay.outputs[node]
-  exit = run.exits[node] else return false
-  is_sigpipe(exit)
-    and not outputs.is_empty()
-    and outputs.all(place => run.relay.at(place).state is :cut)
+fn is_excused(run: Run, node: Size) -> Bool {
+  run.was_cut_off[node] and run.exits[node] is some(exit) and is_sigpipe(exit)
 }
 
 fn is_sigpipe(exit: Exit) -> Bool {
@@ -59,7 +53,7 @@ fn describe_node(run: Run, node: Size) -> Text {
     :unknown => "exit unknown"
   }
 
-  if was_cut_off(run, node) { "{ending}, after its consumers exited" } else { ending }
+  if is_excused(run, node) { "{ending}, after its consumers exited" } else { ending }
 }
 
 fn describe_edge(channel: Channel) -> Text {

@@ -13,6 +13,11 @@ pub type Failure = interrupted | cannot_start(name: Text, reason: Text) | cannot
 pub type Run {
   pub readonly relay: Relay,
   pub readonly exits: List<Exit?>,  // For each node, or none if it hasn't exited.
+
+  // For each node, whether its output was closed while it was running, because all of its consumers
+  // had exited.
+  pub readonly was_cut_off: List<Bool>,
+
   progress: Progress?,
   started: Size = 0,
   running: Size = 0,
@@ -24,6 +29,7 @@ pub fn Run.new(plan: Plan, log_every: Interval? = none) -> Run {
   var run = Run {
     relay: Relay.new(plan),
     exits: List.filled(plan.nodes.size, none),
+    was_cut_off: List.filled(plan.nodes.size, false),
     progress: log_every.map(interval => Progress.new(plan, interval)),
   }
 
@@ -128,7 +134,13 @@ fn Run.read_from(edit self, node: Size, is_stuck: Bool) {
   @chunk.clear()
   match Commands.read(node, edit @chunk, @relay.read_limit(node, is_stuck)) {
     :ok => @relay.push_output(node, @chunk)
-    :ended => @relay.end_output(node)
+    :ended => {
+      @relay.end_output(node)
+
+      // If this waited for `close_finished_pipes`, the node would count as cut off.
+      Commands.close(:output(node))
+      @open_pipes.retain(pipe => pipe != :output(node))
+    }
   }
 }
 
@@ -160,7 +172,9 @@ fn Run.close_finished_pipes(edit self) {
       :input(node) => @relay.merges[node].is_done()
     }
 
-    if is_finished { Commands.close(pipe) }
-    not is_finished
+    if not is_finished { return true }
+    Commands.close(pipe)
+    if pipe is :output(node) { @was_cut_off[node] = @exits[node] is none }
+    false
   })
 }

@@ -6,6 +6,7 @@ import system { FakeDisk, FakeEnv }
 import ./fake_commands { Crash, FakeCommands, Process, Program, writer_of }
 import ./graph_file
 import ./plan { Edge, MergeRule, Node }
+import ./report
 import ./traffic { Traffic }
 
 fn disk_with_temp_folder() -> FakeDisk {
@@ -221,6 +222,11 @@ fn expect_honest_edges(plan: Plan, run: Run) {
   }
 }
 
+fn has_succeeded(process: Process) -> Bool {
+  process.exit is some(:exited(0))
+    or (process.was_cut_off and process.exit is some(:killed(13) | :exited(141)))
+}
+
 fn check_run(seed: u32, shape: Shape, cast: Cast) {
   plan = set_up(seed, shape, cast)
   var run = Run.new(plan)
@@ -228,6 +234,7 @@ fn check_run(seed: u32, shape: Shape, cast: Cast) {
   expect run.exits == Commands.processes.map(process => process.exit)
   expect run.exits.all(exit => exit is not none)
   expect not Commands.is_stopping  // A command that fails doesn't stop the others.
+  expect report.is_success(run) == Commands.processes.all(process => has_succeeded(process))
   expect_honest_edges(plan, run)
 }
 

@@ -68,3 +68,12 @@ expect_line 'node broken: exit 7'
 expect_line 'node all: exit 0'
 expect_line 'edge numbers -> broken: [0-9]+ bytes, cut'
 expect_line 'edge broken -> all: 100000 bytes'
+
+# A SIGPIPE from inside a command is a failure, even if its consumer later leaves bytes unread.
+run 1 <<'END'
+node broken: echo hello; exit 141
+node deaf: sleep 1
+edge broken -> deaf
+END
+expect_line 'node broken: exit 141'
+expect_line 'edge broken -> deaf: 6 bytes, cut'
