@@ -3,6 +3,7 @@
 import random
 import sim { always }
 import system { FakeDisk, FakeEnv }
+import tasks
 import ./fake_commands { Crash, FakeCommands, Process, Program, writer_of }
 import ./graph_file
 import ./plan { Edge, MergeRule, Node }
@@ -114,6 +115,7 @@ fn set_up(seed: u32, shape: Shape, cast: Cast) -> Plan {
   Commands.plan = plan
   Commands.processes = processes
   Commands.rng = rng
+  Commands.is_stopping = false
   plan
 }
 
@@ -281,6 +283,59 @@ test "if a start or the disk fails, no consumer takes part of its input for the 
     expect run.relay.channel(3).spilled > 0 and Commands.processes[3].consumed == 128
   }))
 
+  expect_clean_stop(plan, run)
+}
+
+// Whenever a run ends, no command is left, and each that saw its input end had got all of it.
+fn expect_clean_stop(plan: Plan, run: Run) {
   expect Commands.processes.all(process => process.is_started == process.is_known_exited)
   expect_honest_edges(plan, run)
+}
+
+// Each start and wait takes 10 ms, so a cancel can come in the middle of one. It sleeps, as the
+// real provider does, since `Sim.delay` would lose the answer to a start, which no real cancel can.
+data Unhurried {}
+
+Unhurried is Commands {
+  forward read, write, close, stop, next_ending
+
+  fn start(self, node: Size, command: Str, has_input: Bool, has_output: Bool) -> Commands.start {
+    answer = Commands.start(node, command, has_input, has_output)
+    _ = tasks.sleep(10ms)
+    answer
+  }
+
+  fn wait(self, pipes: [Pipe]) -> Commands.wait {
+    if tasks.sleep(10ms) is :woke { Commands.wait(pipes) } else { :ready([]) }
+  }
+}
+
+test "an interruption at any moment stops every command, and ends no input early" {
+  set_time_limit(120s)
+  var interrupted = 0
+  for seed in 0..300 {
+    plan = set_up(u32(seed), :anything, :unruly)
+    deadline = Duration.from_ms(10 * (seed % 50) + 5)
+    var run = Run.new(plan)
+    watch(:anything, () => {
+      with Commands = Unhurried {} { _ = tasks.within(deadline, () => run.execute(plan)) }
+    }) catch failure {
+      expect failure is :interrupted
+      interrupted += 1
+    }
+
+    expect_clean_stop(plan, run)
+  }
+
+  expect interrupted > 100
+}
+
+test "a failure at any moment of a random run is as clean" (seed: u32, cast: Cast) {
+  plan = set_up(seed, :anything, cast)
+  var run = Run.new(plan)
+  watch(:anything, () => simulate(only: [:error], () => {
+    run.execute(plan) catch failure { expect failure is not :interrupted }
+  }))
+
+  expect_clean_stop(plan, run)
 }

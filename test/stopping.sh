@@ -29,6 +29,28 @@ expect_line 'edge endless -> loader: [0-9]+ bytes, cut'
 expect_line 'pipegraph: the run was interrupted'
 if kill -0 "$(cat pid)" 2> /dev/null; then fail "a command is still running"; fi
 
+# Each of the other signals ends the runner too, after the report. A shell's `&` would have it ignore
+# SIGINT, so here a command sends the signal.
+for pair in INT:130 HUP:129; do
+  printf 'node sender: kill -%s $PPID; sleep 60\n' "${pair%:*}" > job
+  code=0
+  timeout 60 "$PROGRAM" job 2> err || code=$?
+  [ "$code" = "${pair#*:}" ] || fail "expected exit code ${pair#*:}, but got $code"
+  expect_line 'node sender: stopped by the runner'
+done
+
+# This signal usually comes while the commands are still being started. The report knows of each one
+# that did start.
+{
+  echo 'node sender: kill -TERM $PPID; sleep 60'
+  for i in $(seq 100); do echo "node n$i: echo n$i >> started; exec sleep 60"; done
+} > job
+: > started
+code=0
+timeout 60 "$PROGRAM" job 2> err || code=$?
+[ "$code" = 143 ] || fail "expected exit code 143, but got $code"
+while read -r name; do expect_line "node $name: stopped by the runner"; done < started
+
 # This diamond has to spill, and has nowhere to do it.
 cat > job <<'END'
 node numbers: seq 1000000
