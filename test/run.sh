@@ -118,3 +118,9 @@ sed -n 's/^slow //p' out | cmp - numbers
 sed -n 's/^fast //p' out | cmp - numbers
 [ "$(wc -l < out)" = 400000 ]
 expect_line err 'edge fast -> both: 2288895 bytes'
+
+# A command shares the runner's standard error and environment, and doesn't get its input.
+echo 'node curious: cat; echo "$GREETING" >&2' > job
+GREETING=hello timeout 60 "$PROGRAM" job < numbers > out 2> err
+[ ! -s out ]
+expect_line err hello
