@@ -21,10 +21,71 @@ pub type Channel {
   // How many of the buffer's bytes are in lines that have ended. Keeping count saves searching a
   // long line again at each read.
   whole_lines_size: Size = 0,
+
+  // Every byte that the edge has been given.
+  pub readonly given: ProofOnly<List<u8>> = proof_only([]),
+}
+  // Unless the edge is cut, it holds just the bytes that it has been given and hasn't sent, in
+  // order.
+  claim if @state is not :cut {
+    0 <= @sent
+      and @sent + @buffer.size + @spill.size == @given.size
+      and if @spill.is_intact { @given[@sent..] == @buffer.contents() + @spill.contents() }
+  }
+  claim if @state is :cut { @buffer.size == 0 and @spill.size == 0 }
+  // Bytes only wait on disk behind a full buffer.
+  claim if @spill.is_intact and @spill.size > 0 { @buffer.size == @buffer.bound }
+  claim ends_last_line(@buffer.contents(), @whole_lines_size)
+
+// Whether `end` is just after the last newline, or is 0 if there's none.
+spec fn ends_last_line(bytes: [u8], end: Int) -> Bool {
+  0 <= end <= bytes.size
+    and (end == 0 or bytes[end - 1] == '\n')
+    and every at in end..bytes.size { bytes[at] != '\n' }
 }
 
 pub fn Channel.new(bound: Bound) -> Channel {
+  claim result.is_new() and result.buffer.bound == bound
+
   Channel { buffer: Buffer.new(bound), spill: Spill.new() }
+}
+
+pub spec fn Channel.is_new(self) -> Bool {
+  @state is :open and @given.size == 0 and @spill.is_intact
+}
+
+// Whether the producer's output has ended, and all of it has been written to the consumer.
+pub spec fn Channel.is_complete(self) -> Bool { @state is :ended and @sent == @given.size }
+
+// Whether this is `earlier`, once it has been given these bytes too.
+pub spec fn Channel.has_gained(self, earlier: Channel, bytes: [u8]) -> Bool {
+  @given == earlier.given + bytes
+    and @sent == earlier.sent
+    and @state == earlier.state
+    and @buffer.bound == earlier.buffer.bound
+}
+
+// Whether this is `earlier`, once it has sent this many more bytes.
+pub spec fn Channel.has_sent(self, earlier: Channel, count: Int) -> Bool {
+  @sent == earlier.sent + count
+    and @given == earlier.given
+    and @state == earlier.state
+    and @buffer.bound == earlier.buffer.bound
+}
+
+// Whether this is `earlier`, once it has been told that no more will come.
+pub spec fn Channel.has_ended(self, earlier: Channel) -> Bool {
+  @state is :ended
+    and @given == earlier.given
+    and @sent == earlier.sent
+    and @buffer.bound == earlier.buffer.bound
+}
+
+// Whether the buffer has a whole line, or the start of one that can't grow any further here.
+pub spec fn Channel.has_ready_line(self) -> Bool {
+  @buffer.contents().has('\n')
+    or @buffer.size == @buffer.bound
+    or (@state is :ended and @buffer.size > 0)
 }
 
 // Whether nothing more will come out.
@@ -34,6 +95,8 @@ pub fn Channel.is_done(self) -> Bool {
     @state is :ended | :cut and @buffer.contents() == [] and @spill.size == 0
   }
 
+  claim result == (@state is :cut or @is_complete())
+
   @state is not :open and @buffer.size == 0 and @spill.size == 0
 }
 
@@ -42,6 +105,9 @@ pub fn Channel.holds_producer(self) -> Bool { @state is :open and @buffer.room()
 // Returns the bytes that a line merge may start on. A line waits until it's whole, so that a slow
 // producer doesn't keep the merge from its other inputs, unless it can't grow any further here.
 pub fn Channel.ready_lines(self) -> [u8] {
+  claim result.is_prefix_of(@buffer.contents())
+  claim (result.size > 0) == @has_ready_line()
+
   if @whole_lines_size > 0 { return @buffer.front().first_items(@whole_lines_size) }
   if @state is :open and @buffer.room() > 0 { return [] }
   @buffer.front()
@@ -49,34 +115,61 @@ pub fn Channel.ready_lines(self) -> [u8] {
 
 pub fn Channel.push(edit self, bytes: [u8]) {
   require @state is :open
+  claim if succeeds { @has_gained(old self, bytes) }
+
+  // Bytes that fit in the buffer never go to disk.
+  claim if old @spill.size == 0 and bytes.size <= (old self).buffer.room() {
+    succeeds and @spill.size == 0
+  }
 
   fitting = if @spill.size > 0 { 0 } else { min(bytes.size, @buffer.room()) }
-  @add_to_buffer(bytes[..fitting])
+  add_to_buffer(edit @buffer, edit @whole_lines_size, bytes[..fitting])
+  @given = proof_only(@given + bytes[..fitting])
   if fitting < bytes.size {
     @spill.push(bytes[fitting..])
+    @given = proof_only(@given + bytes[fitting..])
     @spilled += bytes.size - fitting
   }
 }
 
-fn Channel.add_to_buffer(edit self, bytes: [u8]) {
-  if bytes.find_last('\n') is some(at) { @whole_lines_size = @buffer.size + at + 1 }
-  @buffer.push(bytes)
+fn add_to_buffer(edit buffer: Buffer, edit whole_lines_size: Size, bytes: [u8]) {
+  proved require ends_last_line(buffer.contents(), whole_lines_size)
+  claim ends_last_line(buffer.contents(), whole_lines_size)
+  claim buffer.contents() == (old buffer).contents() + bytes and buffer.bound == old buffer.bound
+
+  if bytes.find_last('\n') is some(at) { whole_lines_size = buffer.size + at + 1 }
+  buffer.push(bytes)
 }
 
 pub fn Channel.mark_sent(edit self, count: Size) {
+  claim @has_sent(old self, count)
+
   @buffer.discard(count)
   @whole_lines_size = max(@whole_lines_size - count, 0)
   @sent += count
-  while @spill.size > 0 and @buffer.room() > 0 { @add_to_buffer(@spill.pop(@buffer.room())) }
+  while @spill.size > 0 and @buffer.room() > 0 {
+    invariant ends_last_line(@buffer.contents(), @whole_lines_size)
+    invariant @buffer.bound == old @buffer.bound
+    invariant if @state is :cut { @buffer.size == 0 and @spill.size == 0 }
+    invariant if @state is not :cut {
+      @sent + @buffer.size + @spill.size == @given.size
+        and if @spill.is_intact { @given[@sent..] == @buffer.contents() + @spill.contents() }
+    }
+
+    add_to_buffer(edit @buffer, edit @whole_lines_size, @spill.pop(@buffer.room()))
+  }
 }
 
 pub fn Channel.end(edit self) {
   require @state is :open
+  claim @has_ended(old self)
 
   @state = :ended
 }
 
 pub fn Channel.cut(edit self) {
+  claim @state is :cut and @sent == old @sent
+
   @state = :cut
   @buffer = Buffer.new(@buffer.bound)
   @spill = Spill.new()
