@@ -57,6 +57,11 @@ pub spec fn Channel.is_new(self) -> Bool {
 // Whether the producer's output has ended, and all of it has been written to the consumer.
 pub spec fn Channel.is_complete(self) -> Bool { @state is :ended and @sent == @given.size }
 
+// Whether these bytes are the next that the consumer is owed.
+pub spec fn Channel.continues_with(self, bytes: [u8]) -> Bool {
+  @state is not :cut and bytes.is_prefix_of(@given[@sent..])
+}
+
 // Whether this is `earlier`, once it has been given these bytes too.
 pub spec fn Channel.has_gained(self, earlier: Channel, bytes: [u8]) -> Bool {
   @given == earlier.given + bytes

@@ -9,7 +9,7 @@ const max_line_search = 64 << 10
 data Write { input: Size, last_byte: u8 }
 
 pub type Merge {
-  rule: MergeRule,
+  pub readonly rule: MergeRule,
   pub readonly inputs: List<Channel>,
   sent: Int = 0,
 
@@ -20,7 +20,7 @@ pub type Merge {
   latest: Size = 0,
   is_mid_line: Bool = false,
 
-  is_closed: Bool = false,
+  pub readonly is_closed: Bool = false,
   writes: ProofOnly<List<Write>> = proof_only([]),
 } where sent_through.size == inputs.size
   // A line merge only changes to another input after a newline.
@@ -32,11 +32,51 @@ pub type Merge {
   claim if @writes.last() is some(write) {
     @latest == write.input and @is_mid_line == (write.last_byte != '\n')
   }
+  claim @latest < @inputs.size or (@latest == 0 and not @is_mid_line)
+  // An edge is cut only once its consumer has exited, and none is still open after that.
+  claim every channel in @inputs {
+    if @is_closed {
+      channel.state is :cut or channel.is_complete()
+    } else {
+      channel.state is not :cut
+    }
+  }
+  claim every method { @rule == old @rule }
+  claim every method except [close] { @is_closed == old @is_closed }
+
+// Whether the disk has worked for every input.
+pub spec fn Merge.is_intact(self) -> Bool {
+  every channel in @inputs { channel.spill.is_intact }
+}
+
+// Whether every input but this one is as it was.
+pub spec fn Merge.keeps_others(self, earlier: Merge, input: Int) -> Bool {
+  @inputs.size == earlier.inputs.size and every other in 0..@inputs.size {
+    other == input or identical(@inputs[other], earlier.inputs[other])
+  }
+}
+
+// Whether the merge rule lets this input write now, and it has something to write.
+spec fn Merge.is_ready(self, input: Int) -> Bool {
+  channel = @inputs.get(input) else return false
+  match @rule {
+    :concat => channel.buffer.size > 0
+      and every earlier in 0..input { @inputs[earlier].is_complete() }
+    :lines if @is_mid_line =>
+      input == @latest and (channel.buffer.size > 0 or channel.is_complete())
+    :lines => channel.has_ready_line()
+  }
+}
 
 // The bytes that should be written to the command next, and the input that they're from.
 pub data Offer { input: Size, bytes: [u8] }
 
 pub fn Merge.new(rule: MergeRule, bounds: [Bound]) -> Merge {
+  claim result.rule == rule and not result.is_closed and result.inputs.size == bounds.size
+  claim every input, channel in result.inputs {
+    channel.is_new() and channel.buffer.bound == bounds[input]
+  }
+
   Merge {
     rule,
     inputs: bounds.map(bound => Channel.new(bound)),
@@ -44,12 +84,26 @@ pub fn Merge.new(rule: MergeRule, bounds: [Bound]) -> Merge {
   }
 }
 
-pub fn Merge.push(edit self, input: Size, bytes: [u8]) { @inputs[input].push(bytes) }
+pub fn Merge.push(edit self, input: Size, bytes: [u8]) {
+  claim if succeeds { @inputs[input].has_gained(old @inputs[input], bytes) }
+  claim @keeps_others(old self, input)
 
-pub fn Merge.end(edit self, input: Size) { @inputs[input].end() }
+  @inputs[input].push(bytes)
+}
+
+pub fn Merge.end(edit self, input: Size) {
+  claim @inputs[input].has_ended(old @inputs[input]) and @keeps_others(old self, input)
+
+  @inputs[input].end()
+}
 
 // Whether the command has been sent all that it will ever get.
 pub fn Merge.is_done(self) -> Bool {
+  claim result
+    == (@is_closed
+      or (every channel in @inputs { channel.is_complete() }
+        and not (@rule is :lines and @is_mid_line)))
+
   @inputs.all(channel => channel.is_done()) and @offer() is none
 }
 
@@ -62,6 +116,21 @@ pub fn Merge.offer(self) -> Offer? {
     } else {
       channel.buffer.contents().starts_with(offer.bytes)
     }
+  }
+
+  // It carries on from where the last write of that input left off.
+  claim if result is some(offer) {
+    channel = @inputs[offer.input]
+    channel.is_complete() or not channel.spill.is_intact or channel.continues_with(offer.bytes)
+  }
+
+  // An offer is never empty, and there's one whenever the rule lets any input write.
+  claim if result is some(offer) {
+    not @is_closed and @is_ready(offer.input) and offer.bytes.size > 0
+  }
+
+  claim if result is none and not @is_closed and @is_intact() {
+    every input in 0..@inputs.size { not @is_ready(input) }
   }
 
   // Concat never passes over an input that may have more.
@@ -99,6 +168,11 @@ fn Merge.offer_new_lines(self) -> Offer? {
   }
 
   for step in 1..=@inputs.size {
+    invariant every other in 0..@inputs.size {
+      turn = if other > @latest { other - @latest } else { other - @latest + @inputs.size }
+      turn >= step or not @inputs[other].has_ready_line()
+    }
+
     input = (@latest + step) % @inputs.size
     if offer_of(input, @inputs[input].ready_lines()) is some(offer) { return offer }
   }
@@ -112,9 +186,24 @@ fn offer_of(input: Size, bytes: [u8]) -> Offer? {
 
 // If there's nothing to offer, returns the inputs whose next bytes could change that.
 pub fn Merge.awaited_inputs(self) -> List<Size> {
+  // A merge never waits for an input that has ended, or whose producer it's holding back.
+  claim every input in result {
+    input < @inputs.size
+      and if @is_intact() {
+        @inputs[input].state is :open and @inputs[input].buffer.room() > 0
+      }
+  }
+
+  // It always has something to offer or to wait for, until it's done.
+  claim result.is_empty() == (@offer() is not none or @is_done())
+
   if @offer() is not none { return [] }
   var unfinished = List<Size>()
   for input, channel in @inputs {
+    invariant every other in unfinished { other < input and not @inputs[other].is_done() }
+    invariant every other in 0..input { @inputs[other].is_done() or unfinished.has(other) }
+    invariant every other in 0..(unfinished.first() else input) { @inputs[other].is_done() }
+
     if not channel.is_done() { unfinished.push(input) }
   }
 
@@ -130,6 +219,25 @@ pub fn Merge.awaited_inputs(self) -> List<Size> {
 pub fn Merge.mark_sent(edit self, count: Size) {
   claim if (old self).offer() is some(offered) {
     @writes == old @writes + [Write { input: offered.input, last_byte: offered.bytes[count - 1] }]
+  }
+
+  // The offer's input loses just those bytes, unless they're an added newline. No other changes.
+  claim if (old self).offer() is some(offered) {
+    earlier = old @inputs[offered.input]
+    1 <= count <= offered.bytes.size
+      and @inputs[offered.input].has_sent(earlier, if earlier.is_complete() { 0 } else { count })
+      and @keeps_others(old self, offered.input)
+  }
+
+  // `close` relies on these to tell whose bytes were left unread.
+  claim if succeeds and (old self).offer() is some(offered) {
+    @sent == old @sent + count
+      and @sent_through
+        == if (old @inputs[offered.input]).is_complete() {
+          old @sent_through
+        } else {
+          (old @sent_through).with_item_at(offered.input, @sent)
+        }
   }
 
   offer = @offer() else panic("only offered bytes are written")
@@ -149,6 +257,16 @@ pub fn Merge.mark_sent(edit self, count: Size) {
 // Records that the command has exited, and left the last `unread` bytes that it was sent in its
 // pipe. That cuts each edge that it didn't read to the end.
 pub fn Merge.close(edit self, unread: Int) {
+  // Just those edges are left uncut that were sent in full, and have no byte among the unread.
+  claim @is_closed and @inputs.size == old @inputs.size
+  claim every input, earlier in old @inputs {
+    if earlier.is_complete() and @sent_through[input] <= @sent - unread {
+      identical(@inputs[input], earlier)
+    } else {
+      @inputs[input].state is :cut and @inputs[input].sent == earlier.sent
+    }
+  }
+
   @is_closed = true
   for input in 0..@inputs.size {
     was_read = @sent_through[input] <= @sent - unread
