@@ -68,6 +68,7 @@ pub spec fn Channel.has_gained(self, earlier: Channel, bytes: [u8]) -> Bool {
     and @sent == earlier.sent
     and @state == earlier.state
     and @buffer.bound == earlier.buffer.bound
+    and @spill.is_intact == earlier.spill.is_intact
 }
 
 // Whether this is `earlier`, once it has sent this many more bytes.

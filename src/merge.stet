@@ -56,6 +56,14 @@ pub spec fn Merge.keeps_others(self, earlier: Merge, input: Int) -> Bool {
   }
 }
 
+// Whether this is `earlier`, once this many bytes have been written for the input. It has lost just
+// those, unless they were an added newline, and no other input has changed.
+pub spec fn Merge.has_sent(self, earlier: Merge, input: Int, count: Int) -> Bool {
+  was = earlier.inputs.get(input) else return false
+  @keeps_others(earlier, input)
+    and @inputs[input].has_sent(was, if was.is_complete() { 0 } else { count })
+}
+
 // Whether the merge rule lets this input write now, and it has something to write.
 spec fn Merge.is_ready(self, input: Int) -> Bool {
   channel = @inputs.get(input) else return false
@@ -221,12 +229,8 @@ pub fn Merge.mark_sent(edit self, count: Size) {
     @writes == old @writes + [Write { input: offered.input, last_byte: offered.bytes[count - 1] }]
   }
 
-  // The offer's input loses just those bytes, unless they're an added newline. No other changes.
   claim if (old self).offer() is some(offered) {
-    earlier = old @inputs[offered.input]
-    1 <= count <= offered.bytes.size
-      and @inputs[offered.input].has_sent(earlier, if earlier.is_complete() { 0 } else { count })
-      and @keeps_others(old self, offered.input)
+    1 <= count <= offered.bytes.size and @has_sent(old self, offered.input, count)
   }
 
   // `close` relies on these to tell whose bytes were left unread.

@@ -10,17 +10,117 @@ pub const max_read = 64 << 10
 pub data Place { consumer: Size, input: Size }
 
 pub type Relay {
-  pub readonly merges: List<Merge>,         // One for each node.
-  pub readonly outputs: List<List<Place>>,  // The edges that leave each node.
-  producers: List<List<Size>>,              // The node behind each input of each merge.
-  places: List<Place>,                      // One for each edge.
+  pub readonly merges: List<Merge>,          // One for each node.
+  pub readonly outputs: List<List<Place>>,   // The edges that leave each node.
+  pub readonly producers: List<List<Size>>,  // The node behind each input of each merge.
+  places: List<Place>,                       // One for each edge.
+}
+  claim @outputs.size == @merges.size and @producers.size == @merges.size
+  claim every node, merge in @merges { @producers[node].size == merge.inputs.size }
+  // A node's outputs are just the inputs that it's the producer of, and each is there once.
+  claim every node, places in @outputs {
+    every at, place in places {
+      producer_at(@producers, place) == node and every earlier in 0..at { places[earlier] != place }
+    }
+  }
+  claim every consumer, nodes in @producers {
+    every input, node in nodes {
+      node < @outputs.size and @outputs[node].has(Place { consumer, input })
+    }
+  }
+  claim every method { @producers == old @producers and @places == old @places }
+
+spec fn producer_at(producers: [List<Size>], place: Place) -> Size? {
+  (try producers.get(place.consumer)).get(place.input)
+}
+
+// Whether every merge but this node's is as it was.
+pub spec fn Relay.keeps_others(self, earlier: Relay, node: Int) -> Bool {
+  @merges.size == earlier.merges.size and every other in 0..@merges.size {
+    other == node or identical(@merges[other], earlier.merges[other])
+  }
+}
+
+// Whether this is `earlier`, once each open edge from the node, and no other, has gained the bytes.
+pub spec fn Relay.has_gained(self, earlier: Relay, node: Int, bytes: [u8]) -> Bool {
+  @producers == earlier.producers and every consumer, merge in earlier.merges {
+    every input, was in merge.inputs {
+      now = @merges[consumer].inputs[input]
+      if @producers[consumer][input] == node and was.state is :open {
+        now.has_gained(was, bytes)
+      } else {
+        identical(now, was)
+      }
+    }
+  }
+}
+
+// Whether this is `earlier`, once each open edge from the node, and no other, has ended.
+pub spec fn Relay.has_ended(self, earlier: Relay, node: Int) -> Bool {
+  @producers == earlier.producers and every consumer, merge in earlier.merges {
+    every input, was in merge.inputs {
+      now = @merges[consumer].inputs[input]
+      if @producers[consumer][input] == node and was.state is :open {
+        now.has_ended(was)
+      } else {
+        identical(now, was)
+      }
+    }
+  }
 }
 
 pub fn Relay.new(plan: Plan) -> Relay {
+  // Each node has its merge rule, and an input for each edge that leads to it.
+  claim result.merges.size == plan.nodes.size and result.places.size == plan.edges.size
+  claim every node, merge in result.merges {
+    merge.rule == plan.nodes[node].rule
+      and not merge.is_closed
+      and merge.inputs.size == plan.edges.count(edge => edge.to == node)
+  }
+
+  // Those inputs are in the order of the edges, and each has its edge's producer and bound.
+  claim every at, edge in plan.edges {
+    place = result.places[at]
+    place.consumer == edge.to
+      and place.input == plan.edges[..at].count(earlier => earlier.to == edge.to)
+      and producer_at(result.producers, place) == edge.from
+      and result.at(place).is_new()
+      and result.at(place).buffer.bound == edge.bound
+  }
+
   var bounds = List.filled(plan.nodes.size, List<Bound>())
   var producers = List.filled(plan.nodes.size, List<Size>())
   var outputs = List.filled(plan.nodes.size, List<Place>()), places = List<Place>()
-  for edge in plan.edges {
+  for done, edge in plan.edges {
+    invariant bounds.size == plan.nodes.size
+      and producers.size == plan.nodes.size
+      and outputs.size == plan.nodes.size
+      and places.size == done
+    invariant every node, nodes in producers {
+      nodes.size == bounds[node].size
+        and nodes.size == plan.edges[..done].count(earlier => earlier.to == node)
+    }
+
+    invariant every at, place in places {
+      place.consumer == plan.edges[at].to
+        and place.input == plan.edges[..at].count(earlier => earlier.to == plan.edges[at].to)
+        and producer_at(producers, place) == plan.edges[at].from
+        and bounds[place.consumer][place.input] == plan.edges[at].bound
+    }
+
+    invariant every node, leaving in outputs {
+      every at, place in leaving {
+        producer_at(producers, place) == node
+          and every earlier in 0..at { leaving[earlier] != place }
+      }
+    }
+
+    invariant every consumer, nodes in producers {
+      every input, node in nodes {
+        node < outputs.size and outputs[node].has(Place { consumer, input })
+      }
+    }
+
     place = Place { consumer: edge.to, input: bounds[edge.to].size }
     bounds[edge.to].push(edge.bound)
     producers[edge.to].push(edge.from)
@@ -39,6 +139,12 @@ pub fn Relay.channel(self, edge: Size) -> read Channel { @at(@places[edge]) }
 
 // Whether a consumer is still waiting for more of the node's output.
 pub fn Relay.wants_output(self, node: Size) -> Bool {
+  claim result == any consumer, merge in @merges {
+    any input, channel in merge.inputs {
+      @producers[consumer][input] == node and channel.state is :open
+    }
+  }
+
   @outputs[node].any(place => @at(place).state is :open)
 }
 
@@ -77,17 +183,55 @@ pub fn Relay.read_limit(self, node: Size, is_stuck: Bool = false) -> Size {
 }
 
 pub fn Relay.push_output(edit self, node: Size, bytes: [u8]) {
-  for place in @outputs[node] {
+  claim if succeeds { @has_gained(old self, node, bytes) }
+
+  for at, place in @outputs[node] {
+    invariant every consumer, merge in old @merges {
+      every input, was in merge.inputs {
+        now = @merges[consumer].inputs[input]
+        if @outputs[node][..at].has(Place { consumer, input }) and was.state is :open {
+          now.has_gained(was, bytes)
+        } else {
+          identical(now, was)
+        }
+      }
+    }
+
     if @at(place).state is :open { @merges[place.consumer].push(place.input, bytes) }
   }
 }
 
 pub fn Relay.end_output(edit self, node: Size) {
-  for place in @outputs[node] {
+  claim @has_ended(old self, node)
+
+  for at, place in @outputs[node] {
+    invariant every consumer, merge in old @merges {
+      every input, was in merge.inputs {
+        now = @merges[consumer].inputs[input]
+        if @outputs[node][..at].has(Place { consumer, input }) and was.state is :open {
+          now.has_ended(was)
+        } else {
+          identical(now, was)
+        }
+      }
+    }
+
     if @at(place).state is :open { @merges[place.consumer].end(place.input) }
   }
 }
 
-pub fn Relay.mark_sent(edit self, node: Size, count: Size) { @merges[node].mark_sent(count) }
+pub fn Relay.mark_sent(edit self, node: Size, count: Size) {
+  claim if (old @merges[node]).offer() is some(offered) {
+    @merges[node].has_sent(old @merges[node], offered.input, count)
+  }
 
-pub fn Relay.mark_exited(edit self, node: Size, unread: Int) { @merges[node].close(unread) }
+  claim @keeps_others(old self, node)
+
+  @merges[node].mark_sent(count)
+}
+
+pub fn Relay.mark_exited(edit self, node: Size, unread: Int) {
+  claim @merges[node].is_closed and @keeps_others(old self, node)
+
+  @merges[node].close(unread)
+}
