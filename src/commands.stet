@@ -19,6 +19,7 @@ pub port Commands {
 
   // Appends what the command has written so far, which may be nothing.
   read(node: Size, edit into: List<u8>, max_bytes: Size) -> ok | ended
+    guarded claim into.size <= old into.size + max_bytes
 
   // Returns how many of the bytes there was room for.
   write(node: Size, bytes: [u8]) -> Size

@@ -15,12 +15,26 @@ import ./relay { Relay }
 //
 // A consumer that's merely slow has bytes on offer, so it waits for nobody, and ends any circle.
 pub fn stuck_producers(relay: Relay) -> List<Bool> {
+  // A consumer that has bytes on offer never causes a spill. That there's a circle is only tested.
+  claim result.size == relay.merges.size
+  claim every node, is_stuck in result {
+    not is_stuck or every place in relay.outputs[node] {
+      not relay.at(place).holds_producer() or relay.merges[place.consumer].offer() is none
+    }
+  }
+
   node_count = relay.merges.size
   awaited = List.filled_by(node_count, node => relay.awaited_producers(node))
   holders = List.filled_by(node_count, node => relay.holding_consumers(node))
   is_held_by_merges = holders.map(consumers => {
     not consumers.is_empty() and consumers.all(consumer => not awaited[consumer].is_empty())
   })
+
+  prove every node, is_held in is_held_by_merges {
+    not is_held or every place in relay.outputs[node] {
+      not relay.at(place).holds_producer() or relay.merges[place.consumer].offer() is none
+    }
+  }
 
   if not is_held_by_merges.has(true) { return is_held_by_merges }
 

@@ -150,11 +150,22 @@ pub fn Relay.wants_output(self, node: Size) -> Bool {
 
 // The consumers whose full buffers are holding the node back.
 pub fn Relay.holding_consumers(self, node: Size) -> List<Size> {
-  @outputs[node].filter(place => @at(place).holds_producer()).map(place => place.consumer)
+  claim every place in @outputs[node] {
+    not @at(place).holds_producer() or result.has(place.consumer)
+  }
+
+  var consumers = List<Size>()
+  for place in @outputs[node] {
+    if @at(place).holds_producer() { consumers.push(place.consumer) }
+  }
+
+  consumers
 }
 
 // The producers that the node's merge is waiting for.
 pub fn Relay.awaited_producers(self, node: Size) -> List<Size> {
+  claim result.is_empty() or @merges[node].offer() is none
+
   @merges[node].awaited_inputs().map(input => @producers[node][input])
 }
 

@@ -39,6 +39,16 @@ pub fn Run.new(plan: Plan, log_every: Interval? = none) -> Run {
 
 // Whether or not this fails, no command is running when it returns.
 pub fn Run.execute(edit self, plan: Plan) {
+  // Bytes only move, and pipes only close, in the functions that have claims about that.
+  claim never uses Commands.read except [Run.read_from]
+  claim never uses Relay.push_output except [Run.read_from]
+  claim never uses Relay.end_output except [Run.read_from]
+  claim never uses Commands.write except [Run.write_offer]
+  claim never uses Relay.mark_sent except [Run.write_offer]
+  claim never uses Relay.mark_exited except [Run.collect_endings, Run.stop]
+  claim never uses Commands.close except [Run.read_from, Run.close_finished_pipes]
+  claim never uses Run.read_from except [Run.step]
+
   @run_to_end(plan) catch failure {
     tasks.uncanceled(forever, () => @stop())
     fail failure
@@ -58,6 +68,8 @@ fn Run.run_to_end(edit self, plan: Plan) {
 // This closes no pipes, since a consumer would take that for the true end of its input, and might
 // save or send a partial result.
 fn Run.stop(edit self) {
+  claim never uses Commands.close
+
   for node in 0..@started {
     if @exits[node] is none { Commands.stop(node) }
   }
@@ -86,6 +98,11 @@ fn Run.start(edit self, position: Size, node: plan.Node) {
 }
 
 fn Run.step(edit self, plan: Plan) {
+  // A producer counts as stuck only if it was found to be when this step began.
+  claim before Run.read_from(_, node, may_spill) {
+    not may_spill or deadlock.stuck_producers(old @relay).get(node) == true
+  }
+
   is_stuck = deadlock.stuck_producers(@relay)
   for pipe in @wait(plan, is_stuck) {
     match pipe {
@@ -103,6 +120,16 @@ fn Run.step(edit self, plan: Plan) {
 
 // Returns the pipes that are worth trying.
 fn Run.wait(edit self, plan: Plan, is_stuck: [Bool]) -> List<Pipe> {
+  // An open pipe is only left out behind a full buffer, or if there's nothing to write to it.
+  claim before Commands.wait(pipes) {
+    every pipe in old @open_pipes {
+      pipes.has(pipe) or match pipe {
+        :output(node) => (old @relay).read_limit(node) == 0
+        :input(node) => (old @relay).merges[node].offer() is none
+      }
+    }
+  }
+
   wanted = @open_pipes.filter(pipe => @can_use(pipe, is_stuck))
   edit progress = @progress else return wait_for(wanted)
 
@@ -131,6 +158,31 @@ fn Run.can_use(self, pipe: Pipe, is_stuck: [Bool]) -> Bool {
 }
 
 fn Run.read_from(edit self, node: Size, is_stuck: Bool) {
+  claim before Commands.read(from, into, max_bytes) {
+    from == node and into.is_empty() and max_bytes == (old @relay).read_limit(node, is_stuck)
+  }
+
+  // Each open edge from the node gets just what was read, or else learns that there's no more.
+  claim if succeeds { Commands.read.calls.size == 1 }
+  claim if succeeds {
+    every Commands.read(_, into, _) returned outcome {
+      match outcome {
+        :ok => @relay.has_gained(old @relay, node, into)
+        :ended => @relay.has_ended(old @relay, node)
+      }
+    }
+  }
+
+  // Nothing goes to disk unless the producer is stuck.
+  claim if succeeds and not is_stuck {
+    every place in @relay.outputs[node] {
+      was = (old @relay).at(place)
+      not was.spill.is_intact or @relay.at(place).spill.size == was.spill.size
+    }
+  }
+
+  claim before Commands.close(pipe) { pipe == :output(node) and Commands.read returned :ended }
+
   @chunk.clear()
   match Commands.read(node, edit @chunk, @relay.read_limit(node, is_stuck)) {
     :ok => @relay.push_output(node, @chunk)
@@ -147,14 +199,52 @@ fn Run.read_from(edit self, node: Size, is_stuck: Bool) {
 // Makes up to one write for each input, so that a wide merge doesn't take a round for each.
 fn Run.write_to(edit self, node: Size) {
   for _ in 0..@relay.merges[node].inputs.size {
-    offer = @relay.merges[node].offer() else return
-    count = Commands.write(node, offer.bytes)
-    if count == 0 { return }
-    @relay.mark_sent(node, count)
+    if not @write_offer(node) { return }
   }
 }
 
+// Returns false if nothing was written.
+fn Run.write_offer(edit self, node: Size) -> Bool {
+  // The node is given what its merge offers, and just the bytes that it took count as sent.
+  claim before Commands.write(to, bytes) {
+    to == node and (old @relay).merges[node].offer() is some(offer) and bytes == offer.bytes
+  }
+
+  claim if (old @relay).merges[node].offer() is some(offer) {
+    Commands.write.calls.size == 1
+      and every Commands.write returned count {
+        if count == 0 {
+          identical(@relay, old @relay)
+        } else {
+          @relay.merges[node].has_sent((old @relay).merges[node], offer.input, count)
+            and @relay.keeps_others(old @relay, node)
+        }
+      }
+  } else {
+    identical(@relay, old @relay)
+  }
+
+  offer = @relay.merges[node].offer() else return false
+  count = Commands.write(node, offer.bytes)
+  if count == 0 { return false }
+  @relay.mark_sent(node, count)
+  true
+}
+
 fn Run.collect_endings(edit self) {
+  // A merge is closed just when its command has exited.
+  claim every Commands.next_ending returned answer {
+    if answer is some(ending) {
+      @relay.merges.get(ending.node) is some(merge) and merge.is_closed
+    }
+  }
+
+  claim before Relay.mark_exited(_, node, unread) {
+    last Commands.next_ending returned some(ending)
+      and ending.node == node
+      and ending.unread == unread
+  }
+
   while Commands.next_ending() is some(ending) {
     @exits[ending.node] = ending.exit
     @running -= 1
@@ -166,6 +256,14 @@ fn Run.collect_endings(edit self) {
 // Closing an input tells its command that there's no more. Closing an output that nobody wants
 // gives its command a SIGPIPE at its next write, as in a shell's pipeline.
 fn Run.close_finished_pipes(edit self) {
+  // No command sees its input end early, or loses its output while a consumer wants it.
+  claim before Commands.close(pipe) {
+    match pipe {
+      :output(node) => not (old @relay).wants_output(node)
+      :input(node) => (old @relay).merges[node].is_done()
+    }
+  }
+
   @open_pipes.retain(pipe => {
     is_finished = match pipe {
       :output(node) => not @relay.wants_output(node)
