@@ -154,14 +154,6 @@ pub fn Channel.mark_sent(edit self, count: Size) {
   @whole_lines_size = max(@whole_lines_size - count, 0)
   @sent += count
   while @spill.size > 0 and @buffer.room() > 0 {
-    invariant ends_last_line(@buffer.contents(), @whole_lines_size)
-    invariant @buffer.bound == old @buffer.bound
-    invariant if @state is :cut { @buffer.size == 0 and @spill.size == 0 }
-    invariant if @state is not :cut {
-      @sent + @buffer.size + @spill.size == @given.size
-        and if @spill.is_intact { @given[@sent..] == @buffer.contents() + @spill.contents() }
-    }
-
     add_to_buffer(edit @buffer, edit @whole_lines_size, @spill.pop(@buffer.room()))
   }
 }

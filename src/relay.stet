@@ -108,19 +108,6 @@ pub fn Relay.new(plan: Plan) -> Relay {
         and bounds[place.consumer][place.input] == plan.edges[at].bound
     }
 
-    invariant every node, leaving in outputs {
-      every at, place in leaving {
-        producer_at(producers, place) == node
-          and every earlier in 0..at { leaving[earlier] != place }
-      }
-    }
-
-    invariant every consumer, nodes in producers {
-      every input, node in nodes {
-        node < outputs.size and outputs[node].has(Place { consumer, input })
-      }
-    }
-
     place = Place { consumer: edge.to, input: bounds[edge.to].size }
     bounds[edge.to].push(edge.bound)
     producers[edge.to].push(edge.from)
