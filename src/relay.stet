@@ -165,9 +165,12 @@ pub fn Relay.read_limit(self, node: Size, is_stuck: Bool = false) -> Size {
       @at(place).state is :open and @at(place).buffer.size == @at(place).buffer.bound
     })
 
-  // What's read fits in every buffer, unless the producer is stuck.
-  claim is_stuck or every place in @outputs[node] {
-    @at(place).state is not :open or @at(place).buffer.size + result <= @at(place).buffer.bound
+  // What's read fits in every buffer, except those of a stuck producer that are already full.
+  claim every place in @outputs[node] {
+    channel = @at(place)
+    channel.state is not :open
+      or channel.buffer.size + result <= channel.buffer.bound
+      or (is_stuck and channel.buffer.size == channel.buffer.bound)
   }
 
   var limit: Size = max_read
@@ -230,6 +233,7 @@ pub fn Relay.mark_sent(edit self, node: Size, count: Size) {
 
 pub fn Relay.mark_exited(edit self, node: Size, unread: Int) {
   claim @merges[node].is_closed and @keeps_others(old self, node)
+  claim before Merge.close(_, left) { left == unread }
 
   @merges[node].close(unread)
 }

@@ -173,11 +173,13 @@ fn Run.read_from(edit self, node: Size, is_stuck: Bool) {
     }
   }
 
-  // Nothing goes to disk unless the producer is stuck.
-  claim if succeeds and not is_stuck {
+  // Nothing goes to disk, unless the producer is stuck and that edge was already full.
+  claim if succeeds {
     every place in @relay.outputs[node] {
       was = (old @relay).at(place)
-      not was.spill.is_intact or @relay.at(place).spill.size == was.spill.size
+      not was.spill.is_intact
+        or @relay.at(place).spill.size == was.spill.size
+        or (is_stuck and was.buffer.size == was.buffer.bound)
     }
   }
 
