@@ -4,9 +4,14 @@
 - **What should happen when no buffer of a fixed size can be enough?** Say that a split feeds two
   branches, and their merge needs all of one before the other, or is in the middle of a line that's
   longer than the buffers. Then the other branch's bytes have to wait somewhere, or the run locks
-  up. SPEC.md forbids both a lock-up and a buffer over its bound. So in that case alone, the bytes
-  that don't fit wait in a temporary file, and the report says how many did. If the bound was meant
-  to cover the disk too, such a run would have to fail instead.
+  up. SPEC.md forbids both a lock-up and a buffer over its bound. So while the commands wait for
+  each other in a circle, the bytes that don't fit wait in a temporary file, and the report says how
+  many did. If the bound was meant to cover the disk too, such a run would have to fail instead.
+- **Is a spill acceptable where waiting would have been enough?** The runner can't tell a command
+  that's busy from one that's blocked on a read, so it counts as waiting once it has been sent all
+  there is so far. If a merge is waiting for such a command, and the other branch holds their split
+  by writing without reading, that branch spills, even if the command would have finished by itself.
+  Nothing limits that file's size.
 - **What should a line merge do with a last line that has no newline?** It adds one, since otherwise
   the next input's line would be joined to it. That byte isn't counted on any edge.
 
@@ -18,6 +23,8 @@
 4. A producer is held back only while the buffer of a consumer that's still running is full.
 5. A line merge never puts one input's bytes inside another's line.
 6. The runner never locks up, whatever the graph's shape and however slow a branch is.
+7. An edge's spill grows only while its producer and its consumer are in a circle of waits. One more
+   read, of at most 64K, may follow the write that ends the circle.
 
 ## Other rules
 - An edge's count is the bytes written to its consumer's pipe. If it's cut, some may have gone unread.

@@ -52,25 +52,54 @@ A node with several inputs needs a `merge` line. Lines can be in any order, and 
 
 Some graphs can't finish with any fixed buffer, such as a split whose branches meet in a `concat`.
 When the commands are waiting for each other in a circle, the bytes that don't fit wait in a
-temporary file in $TMPDIR, and the report says how many were `spilled to disk`. A consumer that's
-only slow doesn't cause that.
+temporary file in $TMPDIR, and the report says how many were `spilled to disk`. A consumer that
+has bytes waiting for it in the runner never causes that, however slow it is. But the runner can't
+see inside a command, so one that has been sent all there is so far counts as waiting, even if it's
+busy.
 
 ## What's proved, and what's tested
 
 Proved:
 - A graph that's accepted has no cycle.
-- A buffer never holds more than its bound, and gives back the bytes that it was given, in order.
-- The amount that may be read from a producer is zero only when one of its uncut edges has a full
-  buffer. Unless the producer has been found stuck in a circle of waits, it fits every such buffer.
+- Each edge is given its own producer, consumer and bound, and a merge's inputs are in the order of
+  the edges.
+- A buffer never holds more than its bound.
+- What's read from a producer goes to each of its edges that hasn't been cut, and to no other. An
+  edge keeps those bytes until they're written. Each write to a consumer is the next bytes of one
+  of its edges, or the newline that a last line lacks, and just the bytes that it took count as sent.
+- While a run goes on, a running command's input is closed only once its producers have ended and
+  all their bytes have been written to it. An output is closed only at its end, or once no consumer
+  is left.
+- An edge is cut only once its consumer has exited, or the run was given up before starting it. One
+  that's left uncut after that exit was written in full.
 - A line merge changes to another input only after a newline, and a concat merge only once the
-  earlier inputs have ended. Either offers only an input's oldest bytes, or a missing last newline.
+  earlier inputs have been sent in full.
+- A merge offers bytes whenever its rule allows. Otherwise it's done, or it's waiting for an edge
+  that's open and has room.
+- When the runner waits, it leaves out an open output only if one of that producer's uncut edges has
+  a full buffer, and an open input only if its merge offers nothing.
+- Bytes go to disk only on an edge that's already full, and only if its producer was found stuck at
+  the start of that round. It isn't found stuck if a consumer that holds it has bytes on offer.
+
+Where those proofs stop:
+- Once an edge has spilled, what they say about its order, its spilling and its merge's offers holds
+  if each read of the temporary file succeeds, and gives what was written there.
+- They cover each read, write and close that the runner asks for, and not the processes and pipes
+  that carry those out. That a read gives no more than was asked for is checked at run time.
+- They don't say that a run ends, or that it can't panic.
 
 Only tested:
-- That runs don't lock up, and that a spill happens only in a circle of waits and keeps its order.
-- That bytes arrive complete. That rests on the loop that moves them between the commands and the
-  proved parts, and on each edge being connected to the right nodes.
-- Reading the graph file, finding the cut edges, the report, the logs and stopping on a signal.
+- That runs don't lock up, so that every byte does arrive in the end. That includes keeping the list
+  of open pipes, and using each one that's ready.
+- That a producer is found stuck only in a circle of waits.
+- That an edge is cut if its consumer left some of its bytes unread in the pipe.
+- Starting, watching and stopping real processes, and stopping on a signal or a failure.
+- Reading the graph file, accepting every graph that has no cycle, the report, the exit code and the
+  logs.
 
-The tests run over a thousand random graphs of simulated commands, and check the bounds, the order,
-the merge rules and the backpressure at every step. Scripts in test/ run the built program with
-real commands, on streams of up to 4.4 GB and graphs of 150 nodes.
+The tests run over two thousand random graphs of simulated commands. Some of those commands write
+before they read, close their input or output and keep running, or fail partway. At every step the
+tests check the order, the merge rules, the backpressure, when pipes close, and that an edge only
+grows past its bound in a circle of waits. Other runs are interrupted, or have a start or the disk
+fail. Scripts in test/ run the built program with real commands, on streams of up to 4.4 GB and
+graphs of 150 nodes.
