@@ -151,7 +151,7 @@ pub fn Relay.holding_consumers(self, node: Size) -> List<Size> {
 
 // The producers that the node's merge is waiting for.
 pub fn Relay.awaited_producers(self, node: Size) -> List<Size> {
-  claim result.is_empty() or @merges[node].offer() is none
+  claim result.is_empty() == (@merges[node].offer() is not none or @merges[node].is_done())
 
   @merges[node].awaited_inputs().map(input => @producers[node][input])
 }

@@ -23,6 +23,7 @@ pub type Spill {
   pub readonly is_intact: ProofOnly<Bool> = proof_only(true),
 }
   claim @size == untaken(@older).size + untaken(@newer).size
+  claim if @older is some(segment) { segment.taken < segment.size }
 
 spec fn untaken(segment: Segment?) -> [u8] {
   if segment is some(kept) { kept.written[kept.taken..] } else { [] }
@@ -58,7 +59,7 @@ pub fn Spill.push(edit self, bytes: [u8]) {
 pub fn Spill.pop(edit self, max_bytes: Size) -> List<u8> {
   require @size > 0 and max_bytes > 0
   claim if succeeds {
-    result.size <= max_bytes and @size == old @size - result.size
+    1 <= result.size <= max_bytes and @size == old @size - result.size
   }
 
   claim if succeeds and @is_intact { result + @contents() == (old self).contents() }
