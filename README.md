@@ -66,12 +66,13 @@ Proved:
 - A buffer never holds more than its bound.
 - What's read from a producer goes to each of its edges that hasn't been cut, and to no other. An
   edge keeps those bytes until they're written. Each write to a consumer is the next bytes of one
-  of its edges, or the newline that a last line lacks, and just the bytes that it took count as sent.
+  of its edges, or the newline that a last line lacks, and just the bytes that it took count as
+  sent.
 - While a run goes on, a running command's input is closed only once its producers have ended and
   all their bytes have been written to it. An output is closed only at its end, or once no consumer
   is left.
-- An edge is cut only once its consumer has exited, or the run was given up before starting it. One
-  that's left uncut after that exit was written in full.
+- While a run goes on, an edge is cut only once its consumer has exited. One that's left uncut after
+  that exit was written in full.
 - A line merge changes to another input only after a newline, and a concat merge only once the
   earlier inputs have been sent in full.
 - A merge offers bytes whenever its rule allows. Otherwise it's done, or it's waiting for an edge

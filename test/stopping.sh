@@ -29,8 +29,8 @@ expect_line 'edge endless -> loader: [0-9]+ bytes, cut'
 expect_line 'pipegraph: the run was interrupted'
 if kill -0 "$(cat pid)" 2> /dev/null; then fail "a command is still running"; fi
 
-# Each of the other signals ends the runner too, after the report. A shell's `&` would have it ignore
-# SIGINT, so here a command sends the signal.
+# Each of the other signals ends the runner too, after the report. A shell's `&` would have it
+# ignore SIGINT, so here a command sends the signal.
 for pair in INT:130 HUP:129; do
   printf 'node sender: kill -%s $PPID; sleep 60\n' "${pair%:*}" > job
   code=0
