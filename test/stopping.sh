@@ -29,6 +29,25 @@ expect_line 'edge endless -> loader: [0-9]+ bytes, cut'
 expect_line 'pipegraph: the run was interrupted'
 if kill -0 "$(cat pid)" 2> /dev/null; then fail "a command is still running"; fi
 
+# `timeout` moves its command to another process group, where it has to be stopped too.
+cat > job <<'END'
+node numbers: seq 1000; sleep 60
+node loader: timeout 60 sh -c 'read -r line; touch wrapped; cat; touch committed' > /dev/null; true
+edge numbers -> loader
+END
+timeout 60 "$PROGRAM" job 2> err &
+runner=$!
+for _ in $(seq 300); do
+  if [ -e wrapped ]; then break; fi
+  sleep 0.1
+done
+
+kill -TERM "$runner"
+wait "$runner" 2> /dev/null || true
+expect_line 'node loader: stopped by the runner'
+sleep 0.3
+[ ! -e committed ] || fail "a consumer under timeout took partial input for the whole"
+
 # Each of the other signals ends the runner too, after the report. A shell's `&` would have it
 # ignore SIGINT, so here a command sends the signal.
 for pair in INT:130 HUP:129; do
