@@ -1,0 +1,76 @@
+#!/bin/sh
+# However a command starts a process, and whatever stops the run, that process is gone by the time
+# the runner exits, and never saw its input end.
+set -eu
+
+fail() { echo "$1"; cat job err; exit 1; }
+is_running() { grep -qs '^State:.[^ZX]' "/proc/$1/status"; }
+
+# Usage: sh loader NAME obeys|ignores
+cat > loader <<'END'
+if [ "$2" = ignores ]; then trap '' TERM; fi
+echo $$ > "$1.pid"
+while read -r line; do :; done
+: > "$1.committed"
+END
+
+# Each line is a name, and a way to start $load on the command's own input.
+cat > launchers <<'END'
+plain $load; true
+piped $load | cat
+background exec 3<&0; $load <&3 & wait
+group timeout 60 $load; true
+session setsid -w $load; true
+orphan exec 3<&0; (setsid $load <&3 &); sleep 60
+END
+
+names=
+{
+  echo 'node rows: seq 1000; sleep 60'
+  while read -r launcher command; do
+    for manner in obeys ignores; do
+      name=$launcher-$manner
+      names="$names $name"
+      echo "node $name: load='sh loader $name $manner'; $command"
+      echo "edge rows -> $name"
+    done
+  done < launchers
+} > loaders
+
+await_loaders="for name in $names; do until [ -s \$name.pid ]; do sleep 0.1; done; done"
+
+# Adds the lines on standard input to the graph, and expects the run to stop with this exit code.
+check_stop() {
+  rm -f ./*.pid
+  cat loaders - > job
+  code=0
+  TMPDIR="$PWD/missing" timeout 60 sh -c 'RUNNER=$$ exec "$PROGRAM" job' 2> err || code=$?
+  [ "$code" = "$1" ] || fail "expected exit code $1, but got $code"
+
+  survivors=
+  for name in $names; do
+    [ -s "$name.pid" ] || fail "$name never started"
+    if is_running "$(cat "$name.pid")" || [ -e "$name.committed" ]; then
+      survivors="$survivors $name"
+    fi
+  done
+
+  [ -z "$survivors" ] || fail "these outlived the run, or saw their input end:$survivors"
+}
+
+for pair in TERM:143 INT:130 HUP:129; do
+  check_stop "${pair#*:}" <<END
+node sender: $await_loaders; kill -${pair%:*} \$RUNNER
+END
+done
+
+# This diamond has to spill, and has nowhere to do it.
+check_stop 3 <<END
+node numbers: $await_loaders; seq 1000000
+node body: cat
+node all: cat > /dev/null
+edge numbers -> body
+edge numbers -> all
+edge body -> all
+merge all concat
+END
