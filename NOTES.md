@@ -34,9 +34,12 @@
   command has ended its own output, is a failure.
 - A command that fails doesn't stop the others. Its consumers see their input end, as in a shell.
 - A consumer that closes its input but keeps running holds its producer back until it exits.
-- On SIGINT, SIGTERM or SIGHUP, or when the runner gives up, each running command's process group
-  gets SIGTERM, and SIGKILL within 2 seconds. No input is closed first, so no consumer takes part of
-  its input for the whole. The report is still printed, and a signal then ends the runner.
+- On SIGINT, SIGTERM or SIGHUP, or when the runner gives up, each running command and all of the
+  processes that it started get SIGTERM, and SIGKILL after 2 seconds. The runner closes no input
+  first, so that no consumer takes part of its input for the whole. The report is still printed, and
+  a signal then ends the runner.
+- A command has exited once its shell has. What it left in the background runs on, unless a signal
+  killed the shell. A command's parent is a helper process, so `$PPID` isn't the runner.
 - Commands share the runner's standard error, folder and environment. They have no controlling
   terminal, so they can't prompt for a password.
 - The output of several nodes with no edge out isn't merged by any rule, so it may be interleaved.

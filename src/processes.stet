@@ -40,8 +40,10 @@ fn Processes.spawn(edit self, node: Size, command: Str, has_input: Bool, has_out
     output: if output is some(ends) { :conn(ends.writer.id()) } else { :inherit },
     error: :inherit,
 
-    // In a mere group of its own, a command that used the terminal would be suspended forever.
-    group: :new_session,
+    // A stop has to reach processes that have left the shell's group, as `timeout` does, before
+    // their input is closed. This is also a new session: in a mere group of its own, a command that
+    // used the terminal would be suspended forever.
+    group: :tree_until_exit,
   }
 
   started = exec.start(exec.any_program("/bin/sh", ["-c", "--", command]), options)

@@ -82,11 +82,15 @@ fn Run.stop(edit self) {
 }
 
 fn Run.start(edit self, position: Size, node: plan.Node) {
+  if tasks.is_canceled() { fail Failure.interrupted }
   has_input = not @relay.merges[position].inputs.is_empty()
   has_output = not @relay.outputs[position].is_empty()
-  match Commands.start(position, node.command, has_input, has_output) {
+
+  // A start that's canceled halfway may still have run its command, which the report would deny.
+  answer =
+    tasks.uncanceled(forever, () => Commands.start(position, node.command, has_input, has_output))
+  match answer {
     :started => {}
-    _ if tasks.is_canceled() => fail Failure.interrupted
     :failed(reason) => fail Failure.cannot_start(node.name, reason)
     :timed_out | :canceled | :malformed => fail Failure.cannot_start(node.name, "no answer came")
   }

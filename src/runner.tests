@@ -292,8 +292,8 @@ fn expect_clean_stop(plan: Plan, run: Run) {
   expect_honest_edges(plan, run)
 }
 
-// Each start and wait takes 10 ms, so a cancel can come in the middle of one. It sleeps, as the
-// real provider does, since `Sim.delay` would lose the answer to a start, which no real cancel can.
+// Each start and wait takes 10 ms, so a cancel can come in the middle of one. As with the real
+// provider, a start that's canceled fails, though its command has run.
 data Unhurried {}
 
 Unhurried is Commands {
@@ -301,8 +301,7 @@ Unhurried is Commands {
 
   fn start(self, node: Size, command: Str, has_input: Bool, has_output: Bool) -> Commands.start {
     answer = Commands.start(node, command, has_input, has_output)
-    _ = tasks.sleep(10ms)
-    answer
+    if tasks.sleep(10ms) is :woke { answer } else { :failed("canceled") }
   }
 
   fn wait(self, pipes: [Pipe]) -> Commands.wait {
@@ -325,6 +324,9 @@ test "an interruption at any moment stops every command, and ends no input early
     }
 
     expect_clean_stop(plan, run)
+
+    // No start begins after the interruption.
+    expect Commands.processes.count(process => process.is_started) <= deadline.ms().ceil_div(10)
   }
 
   expect interrupted > 100

@@ -5,6 +5,9 @@ set -eu
 fail() { echo "$1"; cat err; exit 1; }
 expect_line() { grep -qxE -- "$1" err || fail "expected '$1'"; }
 
+# Runs the job with the runner's process id in $RUNNER, so that a command can signal it.
+run_exposed() { timeout 60 sh -c 'RUNNER=$$ exec "$PROGRAM" job' 2> err; }
+
 # The runner is always busy here. Its consumer ignores SIGTERM, and would commit if its input ended.
 cat > job <<'END'
 node endless: yes
@@ -51,9 +54,9 @@ sleep 0.3
 # Each of the other signals ends the runner too, after the report. A shell's `&` would have it
 # ignore SIGINT, so here a command sends the signal.
 for pair in INT:130 HUP:129; do
-  printf 'node sender: kill -%s $PPID; sleep 60\n' "${pair%:*}" > job
+  printf 'node sender: kill -%s $RUNNER; sleep 60\n' "${pair%:*}" > job
   code=0
-  timeout 60 "$PROGRAM" job 2> err || code=$?
+  run_exposed || code=$?
   [ "$code" = "${pair#*:}" ] || fail "expected exit code ${pair#*:}, but got $code"
   expect_line 'node sender: stopped by the runner'
 done
@@ -61,12 +64,12 @@ done
 # This signal usually comes while the commands are still being started. The report knows of each one
 # that did start.
 {
-  echo 'node sender: kill -TERM $PPID; sleep 60'
+  echo 'node sender: kill -TERM $RUNNER; sleep 60'
   for i in $(seq 100); do echo "node n$i: echo n$i >> started; exec sleep 60"; done
 } > job
 : > started
 code=0
-timeout 60 "$PROGRAM" job 2> err || code=$?
+run_exposed || code=$?
 [ "$code" = 143 ] || fail "expected exit code 143, but got $code"
 while read -r name; do expect_line "node $name: stopped by the runner"; done < started
 
