@@ -40,3 +40,11 @@ for _ in $(seq 150); do cat numbers; done | cksum | diff - out
 } > job
 run
 cmp numbers out
+
+# With 40,000 edges, one round of the runner's loop takes longer than this interval.
+for i in $(seq 200); do
+  printf 'node p%d: echo hello\nnode c%d: wc -l\nmerge c%d lines\n' "$i" "$i" "$i"
+  for j in $(seq 200); do echo "edge p$i -> c$j"; done
+done > job
+timeout 60 "$PROGRAM" --progress 1ms job > out 2> /dev/null || { echo "the run failed"; exit 1; }
+yes 200 | head -n 200 | diff - out
