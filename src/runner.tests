@@ -233,6 +233,10 @@ fn check_run(seed: u32, shape: Shape, cast: Cast) {
   plan = set_up(seed, shape, cast)
   var run = Run.new(plan)
   watch(shape, () => run.execute(plan))
+  expect_finished(plan, run)
+}
+
+fn expect_finished(plan: Plan, run: Run) {
   expect run.exits == Commands.processes.map(process => process.exit)
   expect run.exits.all(exit => exit is not none)
   expect not Commands.is_stopping  // A command that fails doesn't stop the others.
@@ -340,4 +344,28 @@ test "a failure at any moment of a random run is as clean" (seed: u32, cast: Cas
   }))
 
   expect_clean_stop(plan, run)
+}
+
+// The runner takes 10 ms to learn which pipes are ready, and learns nothing if its time runs out.
+data Overloaded {}
+
+Overloaded is Commands {
+  forward start, read, write, close, stop, next_ending
+
+  fn wait(self, pipes: [Pipe]) -> Commands.wait {
+    // Simulated commands only move during a wait, but real ones don't stop for a time limit.
+    answer = tasks.uncanceled(forever, () => Commands.wait(pipes))
+    if tasks.sleep(10ms) is :woke { answer } else { :ready([]) }
+  }
+}
+
+test "every rule holds however often progress is logged" (seed: u32, cast: Cast) {
+  plan = set_up(seed, :anything, cast)
+  var run = Run.new(plan, log_every: each(1ms, 15ms, 1s))
+  watch(:anything, () => {
+    // A run that's getting nowhere fails as interrupted.
+    with Commands = Overloaded {} { _ = tasks.within(20s, () => run.execute(plan)) }
+  })
+
+  expect_finished(plan, run)
 }
