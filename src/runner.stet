@@ -146,7 +146,8 @@ fn Run.wait(edit self, plan: Plan, is_stuck: [Bool]) -> List<Pipe> {
     }
   }
 
-  ready
+  // A wait that ran out of time may not have looked at any pipe, and the next might not either.
+  if progress.time_left() <= 0s { wanted } else { ready }
 }
 
 fn wait_for(pipes: [Pipe]) -> List<Pipe> {
