@@ -2,7 +2,8 @@
 
 Runs a graph of commands. It's like a shell pipeline, but one command can feed several others, and
 several can feed one. Bytes pass through buffers of a fixed size, so a slow consumer holds its
-producer back, and a graph that splits and joins again never locks up.
+producer back. Where that would lock up a graph that splits and joins again, the extra bytes wait on
+disk.
 
 ## Running it
 
@@ -52,10 +53,11 @@ A node with several inputs needs a `merge` line. Lines can be in any order, and 
 
 Some graphs can't finish with any fixed buffer, such as a split whose branches meet in a `concat`.
 When the commands are waiting for each other in a circle, the bytes that don't fit wait in a
-temporary file in $TMPDIR, and the report says how many were `spilled to disk`. A consumer that
-has bytes waiting for it in the runner never causes that, however slow it is. But the runner can't
-see inside a command, so one that has been sent all there is so far counts as waiting, even if it's
-busy.
+temporary file in $TMPDIR, and the report says how many were `spilled to disk`. That file has no
+size limit, so a branch that writes without end while its merge waits will fill the disk. A consumer
+that the runner is waiting to write to is only slow, and isn't counted as waiting. But the runner
+can't see inside a command, so one that has been sent all there is so far counts as waiting, even if
+it's busy.
 
 ## What's proved, and what's tested
 
@@ -63,36 +65,36 @@ Proved:
 - A graph that's accepted has no cycle.
 - Each edge is given its own producer, consumer and bound, and a merge's inputs are in the order of
   the edges.
-- A buffer never holds more than its bound.
-- What's read from a producer goes to each of its edges that hasn't been cut, and to no other. An
-  edge keeps those bytes until they're written. Each write to a consumer is the next bytes of one
-  of its edges, or the newline that a last line lacks, and just the bytes that it took count as
-  sent.
-- While a run goes on, a running command's input is closed only once its producers have ended and
+- A buffer never holds more than its bound. That doesn't count the bytes on disk.
+- What's read from a producer goes to each of its edges that hasn't been cut, and to no other. Each
+  edge passes its bytes on in order, with none skipped or repeated. All that's ever added is the
+  newline that a last line lacks in a line merge.
+- Until a run is stopped, a running command's input is closed only once its producers have ended and
   all their bytes have been written to it. An output is closed only at its end, or once no consumer
   is left.
-- While a run goes on, an edge is cut only once its consumer has exited. One that's left uncut after
-  that exit was written in full.
+- Until a run is stopped, an edge is cut only once its consumer has exited. One that's left uncut
+  after that exit was written in full.
 - A line merge changes to another input only after a newline, and a concat merge only once the
   earlier inputs have been sent in full.
-- A merge offers bytes whenever its rule allows. Otherwise it's done, or it's waiting for an edge
-  that's open and has room.
-- When the runner waits, it leaves out an open output only if one of that producer's uncut edges has
-  a full buffer, and an open input only if its merge offers nothing.
-- Bytes go to disk only on an edge that's already full, and only if its producer was found stuck at
-  the start of that round. It isn't found stuck if a consumer that holds it has bytes on offer.
+- A merge has bytes ready for its command whenever its rule allows. It never waits for an edge that
+  has ended or is full.
+- The runner stops watching a producer's open output only while one of its uncut edges is full, and
+  a consumer's open input only while there's nothing ready for it.
+- Bytes go to disk only on an edge that's already full, and only once the runner has judged its
+  producer to be stuck. It never judges so while the consumer of one of that producer's full edges
+  has bytes ready for it.
 
 Where those proofs stop:
-- Once an edge has spilled, what they say about its order, its spilling and its merge's offers holds
-  if each read of the temporary file succeeds, and gives what was written there.
+- Once an edge has spilled, they assume that the temporary file gives back what was written to it.
 - They cover each read, write and close that the runner asks for, and not the processes and pipes
   that carry those out. That a read gives no more than was asked for is checked at run time.
 - They don't say that a run ends, or that it can't panic.
 
 Only tested:
-- That runs don't lock up, so that every byte does arrive in the end. That includes keeping the list
-  of open pipes, and using each one that's ready.
-- That a producer is found stuck only in a circle of waits.
+- That runs don't lock up, so that every byte does arrive in the end. That includes noticing each
+  circle of waits, keeping the list of open pipes, and using each one that's ready.
+- That a producer is judged to be stuck only in a circle of waits.
+- That the inputs of a line merge take turns.
 - That an edge is cut if its consumer left some of its bytes unread in the pipe.
 - Starting, watching and stopping real processes, and stopping on a signal or a failure.
 - Reading the graph file, accepting every graph that has no cycle, the report, the exit code and the
@@ -101,6 +103,6 @@ Only tested:
 The tests run over two thousand random graphs of simulated commands. Some of those commands write
 before they read, close their input or output and keep running, or fail partway. At every step the
 tests check the order, the merge rules, the backpressure, when pipes close, and that an edge only
-grows past its bound in a circle of waits. Other runs are interrupted, or have a start or the disk
-fail. Scripts in test/ run the built program with real commands, on streams of up to 4.4 GB and
-graphs of 150 nodes.
+grows past its bound in a circle of waits. Other runs log their progress, are interrupted, or
+have a start or the disk fail. Scripts in test/ run the built program with real commands, on streams
+of up to 4.4 GB and graphs of up to 400 nodes and 40,000 edges.
