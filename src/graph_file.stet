@@ -3,6 +3,7 @@ import settings
 import ./plan { Bound, Edge, MergeRule, Node, Plan }
 
 const default_bound = 64 << 10
+const default_spill_limit = 8 << 30
 const name_bytes = ascii_set_where(c => c is 'a'..='z' | 'A'..='Z' | '0'..='9' | '_' | '-' | '.')
 
 // `line` is none for a mistake that isn't on any one line.
@@ -17,6 +18,7 @@ type Draft {
   edges: List<EdgeLine> = [],
   merges: Map<Text, MergeLine> = Map(),
   bound: Bound? = none,
+  spill_limit: Size? = none,
 }
 
 pub fn parse(text: Str) -> Plan {
@@ -28,7 +30,7 @@ pub fn parse(text: Str) -> Plan {
   for position, name in draft.commands.keys() { positions[name] = position }
   edges = draft.resolve_edges(positions)
   nodes = draft.resolve_nodes(positions, edges)
-  checked = Plan.new(nodes, edges) catch cycle {
+  checked = Plan.new(nodes, edges, draft.spill_limit else default_spill_limit) catch cycle {
     fail mistake(none, "the graph has a cycle: {cycle.names.join(" -> ")} -> {cycle.names[0]}")
   }
 
@@ -59,7 +61,12 @@ fn Draft.add_line(edit self, line: Int, text: Str) {
       @bound = parse_bound(line, size)
     }
     ["buffer", ..] => fail mistake(line, "expected `buffer SIZE`")
-    else => fail mistake(line, "expected `node`, `edge`, `merge` or `buffer`")
+    ["spill", size] => {
+      if @spill_limit is not none { fail mistake(line, "the spill limit is already set") }
+      @spill_limit = parse_spill_limit(line, size)
+    }
+    ["spill", ..] => fail mistake(line, "expected `spill SIZE`")
+    else => fail mistake(line, "expected `node`, `edge`, `merge`, `buffer` or `spill`")
   }
 }
 
@@ -77,12 +84,15 @@ fn Draft.add_node(edit self, line: Int, text: Str) {
   @commands[name] = command
 }
 
-fn parse_bound(line: Int, text: Str) -> Bound {
-  if settings.SizeBase.binary.parse_size(text) is some(size) and Bound.of(size) is some(bound) {
-    return bound
-  }
+fn parse_size(text: Str) -> Size? { Size.of(try settings.SizeBase.binary.parse_size(text)) }
 
+fn parse_bound(line: Int, text: Str) -> Bound {
+  if parse_size(text) is some(size) and Bound.of(size) is some(bound) { return bound }
   fail mistake(line, "{text} isn't a buffer size, such as 1, 64K or 2M")
+}
+
+fn parse_spill_limit(line: Int, text: Str) -> Size {
+  parse_size(text) else fail mistake(line, "{text} isn't a spill limit, such as 0, 500M or 20G")
 }
 
 fn position_of(positions: Map<Text, Size>, line: Int, name: Str) -> Size {

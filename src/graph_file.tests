@@ -28,13 +28,21 @@ test "a buffer holds 64 KiB unless the file says otherwise" {
   expect parse("node a: x\nnode b: y\nedge a -> b").edges[0].bound == 65536
 }
 
+test "the spill limit is 8 GiB unless a line anywhere in the file says otherwise" {
+  expect parse("node a: x").spill_limit == 8_589_934_592
+
+  (size, limit) = each(("0", 0), ("0K", 0), ("100", 100), ("4K", 4096), ("20G", 21_474_836_480))
+  text = each("spill {size}\nnode a: x", "node a: x\nspill {size}  # A comment.")
+  expect parse(text).spill_limit == limit
+}
+
 test "a file from a Windows editor is read" {
   expect parse("\u{feff}node a: x\r\n").nodes == [Node { name: "a", command: "x" }]
 }
 
 test "a mistake in a node is explained" {
   expect complaint("") == "0: the graph has no nodes"
-  expect complaint("nodes a: x") == "1: expected `node`, `edge`, `merge` or `buffer`"
+  expect complaint("nodes a: x") == "1: expected `node`, `edge`, `merge`, `buffer` or `spill`"
   expect complaint(each("node", "node a", "node a: ", "node : x", "node a b: x"))
     == "1: expected `node NAME: COMMAND`"
   expect complaint("node a>b: x")
@@ -60,6 +68,13 @@ test "a mistake in a buffer size is explained" {
   expect complaint("buffer 1\nbuffer 2") == "2: the default buffer size is already set"
 }
 
+test "a mistake in the spill limit is explained" {
+  size = each("-1", "0.5", "big", "9223372036854775807", "99999999999999999999")
+  expect complaint("\nspill {size}") == "2: {size} isn't a spill limit, such as 0, 500M or 20G"
+  expect complaint(each("spill", "spill 1 G")) == "1: expected `spill SIZE`"
+  expect complaint("spill 0\nspill 0") == "2: the spill limit is already set"
+}
+
 test "a mistake in a merge is explained" {
   expect complaint(three_nodes + "edge a -> c\nedge b -> c")
     == "0: c has several inputs, so it needs `merge c lines` or `merge c concat`"
@@ -76,7 +91,7 @@ test "a cycle is named" {
 }
 
 test "a damaged file doesn't cause a panic" (position: u16, inserted: Text) {
-  valid = three_nodes + "edge a -> c buffer 1K\nedge b -> c\nmerge c lines\nbuffer 9\n"
+  valid = three_nodes + "edge a -> c buffer 1K\nedge b -> c\nmerge c lines\nbuffer 9\nspill 1M\n"
   at = Int(position) % valid.size
   _ = complaint(valid[..at] + inserted + valid[at + 1..])
 }

@@ -15,6 +15,7 @@ pub data Edge { from: Size, to: Size, bound: Bound }
 pub type Plan {
   pub readonly nodes: List<Node>,
   pub readonly edges: List<Edge>,
+  pub readonly spill_limit: Size,  // How many bytes the temporary files may take up together.
   consumers_first: ProofOnly<List<u32>>,
 } where edges.all(edge => edge.from < nodes.size and edge.to < nodes.size)
   // There's no cycle, since following any edge leads to an earlier place in one list.
@@ -29,7 +30,7 @@ spec fn rank(order: [u32], node: Int) -> Int {
 // Each of these nodes feeds the next, and the last feeds the first.
 pub data Cycle { names: List<Text> }
 
-pub fn Plan.new(take nodes: List<Node>, take edges: List<Edge>) -> Plan {
+pub fn Plan.new(take nodes: List<Node>, take edges: List<Edge>, spill_limit: Size) -> Plan {
   require edges.all(edge => edge.from < nodes.size and edge.to < nodes.size)
 
   arcs: List<(Int, Int)> = edges.map(edge => (edge.from, edge.to))
@@ -43,7 +44,7 @@ pub fn Plan.new(take nodes: List<Node>, take edges: List<Edge>) -> Plan {
     prove feeds.has_edge(edge.from, u32.wrap(edge.to))
   }
 
-  Plan { nodes, edges, consumers_first: proof_only(order) }
+  Plan { nodes, edges, spill_limit, consumers_first: proof_only(order) }
 }
 
 pub fn Plan.edge_name(self, edge: Edge) -> Text {

@@ -13,7 +13,7 @@ fn has_cycle(pairs: [(Position, Position)]) -> Bool {
 test "exactly the graphs with a cycle are rejected" (pairs: List<(Position, Position)>) {
   nodes = List.filled_by(6, position => Node { name: "{position}", command: "true" })
   edges = pairs.map(((from, to)) => Edge { from, to, bound: 1 })
-  _ = Plan.new(nodes, edges) catch cycle {
+  _ = Plan.new(nodes, edges, spill_limit: 0) catch cycle {
     expect has_cycle(pairs)
     for at, name in cycle.names {
       next = cycle.names[(at + 1) % cycle.names.size]

@@ -18,7 +18,7 @@ fn disk_with_temp_folder() -> FakeDisk {
 
 with Fs, Disk, FileInfo, FileControl = disk_with_temp_folder(),
   Env = FakeEnv.new(),
-  Commands = FakeCommands { plan: Plan.new([], []), processes: [], rng: random.new(0) }
+  Commands = FakeCommands { plan: Plan.new([], [], 0), processes: [], rng: random.new(0) }
 
 // Only the last kind can need a spill. A tree has no diamonds, and short lines fit every buffer.
 type Shape = tree | short_lines | anything
@@ -26,7 +26,7 @@ type Shape = tree | short_lines | anything
 // Filters read before they write, keep their pipes open, and succeed. Unruly commands may not.
 type Cast = filters | unruly
 
-fn random_plan(edit rng: random.Rng, shape: Shape) -> Plan {
+fn random_plan(edit rng: random.Rng, shape: Shape, spill_limit: Size) -> Plan {
   node_count = 2 + rng.below(5)
   var edges = List<Edge>()
   for to in 1..node_count {
@@ -51,7 +51,7 @@ fn random_plan(edit rng: random.Rng, shape: Shape) -> Plan {
     nodes.push(Node { name: "{node}", command: "", rule })
   }
 
-  Plan.new(nodes, edges)
+  Plan.new(nodes, edges, spill_limit)
 }
 
 // No line is empty, since nothing would show whose it was. merge.tests has those.
@@ -104,9 +104,10 @@ fn random_process(edit rng: random.Rng, shape: Shape, cast: Cast, is_source: Boo
   }
 }
 
-fn set_up(seed: u32, shape: Shape, cast: Cast) -> Plan {
+// No random run comes near the default limit here.
+fn set_up(seed: u32, shape: Shape, cast: Cast, spill_limit: Size = 1 << 20) -> Plan {
   var rng = random.new(seed), processes = List<Process>()
-  plan = random_plan(edit rng, shape)
+  plan = random_plan(edit rng, shape, spill_limit)
   for node in 0..plan.nodes.size {
     is_source = not plan.edges.any(edge => edge.to == node)
     processes.push(random_process(edit rng, shape, cast, is_source))
