@@ -14,7 +14,10 @@ pub type Relay {
   pub readonly outputs: List<List<Place>>,   // The edges that leave each node.
   pub readonly producers: List<List<Size>>,  // The node behind each input of each merge.
   places: List<Place>,                       // One for each edge.
+  pub readonly spill_limit: Size,
 }
+  // The temporary files together are never larger than the limit.
+  claim total_disk_used(@merges) <= @spill_limit
   claim @outputs.size == @merges.size and @producers.size == @merges.size
   claim every node, merge in @merges { @producers[node].size == merge.inputs.size }
   // A node's outputs are just the inputs that it's the producer of, and each is there once.
@@ -29,6 +32,11 @@ pub type Relay {
     }
   }
   claim every method { @producers == old @producers and @places == old @places }
+  claim every method { @spill_limit == old @spill_limit }
+
+spec fn total_disk_used(merges: [Merge]) -> Int {
+  merges.sum(merge => merge.inputs.sum(channel => channel.spill.disk_used()))
+}
 
 spec fn producer_at(producers: [List<Size>], place: Place) -> Size? {
   (try producers.get(place.consumer)).get(place.input)
@@ -70,6 +78,8 @@ pub spec fn Relay.has_ended(self, earlier: Relay, node: Int) -> Bool {
 }
 
 pub fn Relay.new(plan: Plan) -> Relay {
+  claim result.spill_limit == plan.spill_limit
+
   // Each node has its merge rule, and an input for each edge that leads to it.
   claim result.merges.size == plan.nodes.size and result.places.size == plan.edges.size
   claim every node, merge in result.merges {
@@ -116,7 +126,7 @@ pub fn Relay.new(plan: Plan) -> Relay {
   }
 
   merges = List.filled_by(plan.nodes.size, node => Merge.new(plan.nodes[node].rule, bounds[node]))
-  Relay { merges, outputs, producers, places }
+  Relay { merges, outputs, producers, places, spill_limit: plan.spill_limit }
 }
 
 pub fn Relay.at(self, place: Place) -> read Channel { @merges[place.consumer].inputs[place.input] }

@@ -10,8 +10,9 @@ import ./plan { Edge, MergeRule, Node }
 import ./report
 import ./traffic { Traffic }
 
-fn disk_with_temp_folder() -> FakeDisk {
+fn disk_with_temp_folder(size: Size = 1_000_000_000) -> FakeDisk {
   var disk = FakeDisk.new()
+  disk.free_bytes = size
   disk.files["/tmp/other"] = []
   disk
 }
@@ -140,6 +141,13 @@ fn is_within_bounds(shape: Shape) -> Bool {
     may_spill = shape is :anything and now.plan.edges.count(other => other.to == edge.to) > 1
     may_spill and (not has_grown or then.is_in_circle(edge))
   })
+}
+
+// By the next wait, only the edges that are still over their bounds have files, at most two each.
+fn gives_disk_space_back() -> Bool {
+  if Commands.is_stopping or Commands.awaited is none { return true }
+  now = traffic()
+  Disk.open_count() <= 2 * now.plan.edges.count(edge => now.in_transit(edge).size > edge.bound)
 }
 
 fn holds_only_behind_full_buffers() -> Bool {
@@ -295,6 +303,68 @@ test "if a start or the disk fails, no consumer takes part of its input for the 
 fn expect_clean_stop(plan: Plan, run: Run) {
   expect Commands.processes.all(process => process.is_started == process.is_known_exited)
   expect_honest_edges(plan, run)
+}
+
+// Returns how many bytes the run spills in all, if it's allowed to.
+fn total_spilled(seed: u32, cast: Cast) -> Int {
+  plan = set_up(seed, :anything, cast)
+  var run = Run.new(plan)
+  run.execute(plan)
+  run.relay.merges.sum(merge => merge.inputs.sum(channel => channel.spilled))
+}
+
+// Runs with an ample limit, on a disk of this size. Returns the commands as they were left if the
+// disk filled, or none if it never did.
+fn fill_disk(seed: u32, cast: Cast, size: Size) -> List<Process>? {
+  plan = set_up(seed, :anything, cast)
+  var run = Run.new(plan)
+  with Fs, Disk, FileInfo, FileControl = disk_with_temp_folder(size) {
+    run.execute(plan) catch _ { return Commands.processes }
+  }
+
+  none
+}
+
+// Returns whether the run finished. Its disk is no larger than its limit, so a write that passed
+// the limit would fail with another message.
+fn check_limited_run(seed: u32, cast: Cast, limit: Size) -> Bool {
+  when_disk_fills = fill_disk(seed, cast, limit)
+  plan = set_up(seed, :anything, cast, limit)
+  var run = Run.new(plan)
+  with Fs, Disk, FileInfo, FileControl = disk_with_temp_folder(limit) {
+    watch(:anything, () => always(gives_disk_space_back, () => run.execute(plan))) catch failure {
+      message = report.describe_failure(failure)
+      expect message.ends_with(" needs more than the spill limit of {limit} bytes")
+      expect plan.edges.any(edge => message.starts_with("edge {edge.from} -> {edge.to} "))
+      expect when_disk_fills == Commands.processes
+      expect_clean_stop(plan, run)
+      return false
+    }
+  }
+
+  expect when_disk_fills is none
+  expect_finished(plan, run)
+  true
+}
+
+test "a run keeps to its spill limit, and gives up just where a disk of that size would fill" {
+  set_time_limit(120s)
+  var given_up = 0, reused_space = 0
+  for seed in 2000..2200 {
+    cast: Cast = if seed % 2 == 0 { :filters } else { :unruly }
+    total = total_spilled(u32(seed), cast)
+    expect check_limited_run(u32(seed), cast, total)
+    if total == 0 { continue }
+    for limit in [0, total / 2, total - 1] {
+      if check_limited_run(u32(seed), cast, limit) { reused_space += 1 } else { given_up += 1 }
+    }
+  }
+
+  expect given_up > 50 and reused_space > 10
+}
+
+test "so does a run with any limit" (seed: u32, cast: Cast, limit: u8) {
+  _ = check_limited_run(seed, cast, limit)
 }
 
 // Each start and wait takes 10 ms, so a cancel can come in the middle of one. As with the real

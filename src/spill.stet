@@ -42,6 +42,9 @@ pub fn Spill.new() -> Spill {
   Spill {}
 }
 
+// The total size of its files. A file keeps the bytes that were popped until all of them have been.
+pub fn Spill.disk_used(self) -> Int { (@older?.size else 0) + (@newer?.size else 0) }
+
 pub fn Spill.push(edit self, bytes: [u8]) {
   claim @contents() == (old self).contents() + if succeeds { bytes } else { [] }
   claim @is_intact == old @is_intact
