@@ -35,6 +35,7 @@ pub type Channel {
   claim if @state is :cut { @buffer.size == 0 and @spill.size == 0 }
   // Bytes only wait on disk behind a full buffer.
   claim if @spill.is_intact and @spill.size > 0 { @buffer.size == @buffer.bound }
+  claim @spill.disk_used() <= @spilled
   claim ends_last_line(@buffer.contents(), @whole_lines_size)
 
 // Whether `end` is just after the last newline, or is 0 if there's none.
@@ -119,16 +120,29 @@ pub fn Channel.ready_lines(self) -> [u8] {
   @buffer.front()
 }
 
+// How many bytes would go to disk, if the edge were given `count` more.
+pub fn Channel.overflow(self, count: Size) -> Size {
+  // They're the ones that would take an open edge past its bound.
+  claim if @state is :open and @spill.is_intact {
+    @spill.size + result == max(@buffer.size + @spill.size + count - @buffer.bound, 0)
+  }
+
+  if @state is not :open { return 0 }
+  if @spill.size > 0 { count } else { max(count - @buffer.room(), 0) }
+}
+
 pub fn Channel.push(edit self, bytes: [u8]) {
   require @state is :open
   claim if succeeds { @has_gained(old self, bytes) }
+  claim @spill.disk_used()
+    == (old @spill).disk_used() + if succeeds { (old self).overflow(bytes.size) } else { 0 }
 
   // Bytes that fit in the buffer never go to disk.
   claim if old @spill.size == 0 and bytes.size <= (old self).buffer.room() {
     succeeds and @spill.size == 0
   }
 
-  fitting = if @spill.size > 0 { 0 } else { min(bytes.size, @buffer.room()) }
+  fitting = bytes.size - @overflow(bytes.size)
   add_to_buffer(edit @buffer, edit @whole_lines_size, bytes[..fitting])
   @given = proof_only(@given + bytes[..fitting])
   if fitting < bytes.size {
@@ -149,6 +163,7 @@ fn add_to_buffer(edit buffer: Buffer, edit whole_lines_size: Size, bytes: [u8]) 
 
 pub fn Channel.mark_sent(edit self, count: Size) {
   claim @has_sent(old self, count)
+  claim @spill.disk_used() <= (old @spill).disk_used()
 
   @buffer.discard(count)
   @whole_lines_size = max(@whole_lines_size - count, 0)

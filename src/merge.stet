@@ -49,6 +49,8 @@ pub spec fn Merge.is_intact(self) -> Bool {
   every channel in @inputs { channel.spill.is_intact }
 }
 
+pub spec fn Merge.disk_used(self) -> Int { @inputs.sum(channel => channel.spill.disk_used()) }
+
 // Whether every input but this one is as it was.
 pub spec fn Merge.keeps_others(self, earlier: Merge, input: Int) -> Bool {
   @inputs.size == earlier.inputs.size and every other in 0..@inputs.size {
@@ -85,6 +87,8 @@ pub fn Merge.new(rule: MergeRule, bounds: [Bound]) -> Merge {
     channel.is_new() and channel.buffer.bound == bounds[input]
   }
 
+  claim result.disk_used() == 0
+
   Merge {
     rule,
     inputs: bounds.map(bound => Channel.new(bound)),
@@ -95,12 +99,15 @@ pub fn Merge.new(rule: MergeRule, bounds: [Bound]) -> Merge {
 pub fn Merge.push(edit self, input: Size, bytes: [u8]) {
   claim if succeeds { @inputs[input].has_gained(old @inputs[input], bytes) }
   claim @keeps_others(old self, input)
+  claim @disk_used()
+    == (old self).disk_used() + if succeeds { (old @inputs[input]).overflow(bytes.size) } else { 0 }
 
   @inputs[input].push(bytes)
 }
 
 pub fn Merge.end(edit self, input: Size) {
   claim @inputs[input].has_ended(old @inputs[input]) and @keeps_others(old self, input)
+  claim @disk_used() == (old self).disk_used()
 
   @inputs[input].end()
 }
@@ -233,6 +240,8 @@ pub fn Merge.mark_sent(edit self, count: Size) {
     1 <= count <= offered.bytes.size and @has_sent(old self, offered.input, count)
   }
 
+  claim @disk_used() <= (old self).disk_used()
+
   // `close` relies on these to tell whose bytes were left unread.
   claim if succeeds and (old self).offer() is some(offered) {
     @sent == old @sent + count
@@ -270,6 +279,8 @@ pub fn Merge.close(edit self, unread: Int) {
       @inputs[input].state is :cut and @inputs[input].sent == earlier.sent
     }
   }
+
+  claim @disk_used() == 0
 
   @is_closed = true
   for input in 0..@inputs.size {

@@ -9,6 +9,9 @@ pub const max_read = 64 << 10
 // Where an edge's channel is: which merge, and which of its inputs.
 pub data Place { consumer: Size, input: Size }
 
+// The edge at this position in the plan has more to spill than the limit leaves room for.
+pub data OverLimit { edge: Size }
+
 pub type Relay {
   pub readonly merges: List<Merge>,          // One for each node.
   pub readonly outputs: List<List<Place>>,   // The edges that leave each node.
@@ -34,8 +37,29 @@ pub type Relay {
   claim every method { @producers == old @producers and @places == old @places }
   claim every method { @spill_limit == old @spill_limit }
 
-spec fn total_disk_used(merges: [Merge]) -> Int {
-  merges.sum(merge => merge.inputs.sum(channel => channel.spill.disk_used()))
+spec fn total_disk_used(merges: [Merge]) -> Int { merges.sum(merge => merge.disk_used()) }
+
+spec fn total_spilled(merges: [Merge]) -> Int {
+  merges.sum(merge => merge.inputs.sum(channel => channel.spilled))
+}
+
+proof fn files_hold_only_spilled_bytes(merges: [Merge]) {
+  claim total_disk_used(merges) <= total_spilled(merges)
+
+  prove every merge in merges {
+    merge.disk_used() <= merge.inputs.sum(channel => channel.spilled)
+  } by {
+    sum_le(merge.inputs, channel => channel.spill.disk_used(), channel => channel.spilled)
+  }
+
+  sum_le(merges, merge => merge.disk_used(), merge => merge.inputs.sum(channel => channel.spilled))
+}
+
+// How many bytes would go to disk, if each of these edges were given `count` more.
+spec fn total_overflow(merges: [Merge], places: [Place], count: Size) -> Int {
+  places.sum(place => {
+    merges.get(place.consumer)?.inputs.get(place.input)?.overflow(count) else 0
+  })
 }
 
 spec fn producer_at(producers: [List<Size>], place: Place) -> Size? {
@@ -193,8 +217,41 @@ pub fn Relay.read_limit(self, node: Size, is_stuck: Bool = false) -> Size {
   limit
 }
 
+// Returns the first of the node's edges that the limit leaves no room for, if each were given
+// `count` more bytes.
+fn Relay.first_over_limit(self, node: Size, count: Size) -> Place? {
+  claim (result is none)
+    == (total_disk_used(@merges) + total_overflow(@merges, @outputs[node], count) <= @spill_limit)
+  claim if result is some(place) { @outputs[node].has(place) and @at(place).overflow(count) > 0 }
+
+  // Adding up the files visits every edge, so a read that spills nothing skips it.
+  if @outputs[node].all(place => @at(place).overflow(count) == 0) { return none }
+
+  var total = @merges.sum(merge => merge.inputs.sum(channel => channel.spill.disk_used()))
+  for at, place in @outputs[node] {
+    invariant total <= @spill_limit
+      and total == total_disk_used(@merges) + total_overflow(@merges, @outputs[node][..at], count)
+
+    total += @at(place).overflow(count)
+    if total > @spill_limit { return place }
+  }
+
+  none
+}
+
 pub fn Relay.push_output(edit self, node: Size, bytes: [u8]) {
   claim if succeeds { @has_gained(old self, node, bytes) }
+
+  // It's refused just if the files would pass the limit, and never while all that has ever been
+  // spilled would fit too.
+  spec needed = total_overflow(old @merges, old @outputs[node], bytes.size)
+  claim (fails OverLimit { .. }) == (total_disk_used(old @merges) + needed > @spill_limit)
+  claim if fails OverLimit { .. } { total_spilled(old @merges) + needed > @spill_limit }
+
+  if @first_over_limit(node, bytes.size) is some(place) {
+    proof files_hold_only_spilled_bytes(@merges)
+    fail OverLimit { edge: @places.find(place) else panic("each input is an edge") }
+  }
 
   for at, place in @outputs[node] {
     invariant every consumer, merge in old @merges {
@@ -207,6 +264,10 @@ pub fn Relay.push_output(edit self, node: Size, bytes: [u8]) {
         }
       }
     }
+
+    invariant total_disk_used(@merges)
+      == total_disk_used(old @merges)
+        + total_overflow(old @merges, @outputs[node][..at], bytes.size)
 
     if @at(place).state is :open { @merges[place.consumer].push(place.input, bytes) }
   }

@@ -1,7 +1,17 @@
+import system { FakeDisk, FakeEnv }
 import ./graph_file
 
-fn split() -> Relay {
+fn disk_with_temp_folder() -> FakeDisk {
+  var disk = FakeDisk.new()
+  disk.files["/tmp/other"] = []
+  disk
+}
+
+with Fs, Disk, FileInfo, FileControl = disk_with_temp_folder(), Env = FakeEnv.new()
+
+fn split(spill_limit: Size = 0) -> Relay {
   Relay.new(graph_file.parse("""
+    spill {spill_limit}
     node source: x
     node small: x
     node large: x
@@ -46,4 +56,27 @@ test "output is wanted until it ends, or every consumer has exited" {
   expect relay.wants_output(0)
   if each(true, false) { relay.end_output(0) } else { relay.mark_exited(2, 0) }
   expect not relay.wants_output(0) and relay.channel(0).state is :cut
+}
+
+test "the edges share the spill limit, and the first that doesn't fit is named" {
+  // Eight bytes leave six over on one edge, and three on the other.
+  (limit, edge) = each((0, 0), (5, 0), (6, 1), (8, 1))
+  var relay = split(limit)
+  expect relay.push_output(0, "abcdefgh") fails OverLimit { edge: named } and named == edge
+}
+
+test "an edge's disk space is given back once its spill has emptied, or it's cut" {
+  var relay = split(spill_limit: 3)
+  relay.push_output(0, "abcde")
+  relay.mark_sent(1, 2)
+  expect relay.push_output(0, "f") fails OverLimit { edge: 0 }  // The file still has "cde".
+
+  if each(true, false) {
+    relay.mark_exited(1, 0)
+  } else {
+    for count in [2, 1] { relay.mark_sent(1, count) }
+  }
+
+  relay.push_output(0, "fg")
+  expect relay.channel(1).spilled == 2
 }

@@ -27,6 +27,7 @@ pub fn describe_failure(failure: Failure) -> Text {
     :interrupted => "the run was interrupted"
     :cannot_start(name, reason) => "couldn't start {name}: {reason}"
     :cannot_spill(cause) => "couldn't spill to disk: {cause}"
+    :over_spill_limit(edge, limit) => "edge {edge} needs more than the spill limit of {limit} bytes"
   }
 }
 

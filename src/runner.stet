@@ -5,10 +5,15 @@ import ./commands { Commands, Exit, Pipe }
 import ./deadlock
 import ./plan { Plan }
 import ./progress { Interval, Progress }
-import ./relay { Relay }
+import ./relay { OverLimit, Relay }
+import ./spill { Spill }
 
 // Why a run was given up.
-pub type Failure = interrupted | cannot_start(name: Text, reason: Text) | cannot_spill(io.Error)
+pub type Failure =
+  | interrupted
+  | cannot_start(name: Text, reason: Text)
+  | cannot_spill(io.Error)
+  | over_spill_limit(edge: Text, limit: Size)
 
 pub type Run {
   pub readonly relay: Relay,
@@ -60,7 +65,12 @@ fn Run.run_to_end(edit self, plan: Plan) {
   while @running > 0 {
     if tasks.is_canceled() { fail Failure.interrupted }
     @step(plan) catch cause {
-      fail if tasks.is_canceled() { Failure.interrupted } else { Failure.cannot_spill(cause) }
+      if tasks.is_canceled() { fail Failure.interrupted }
+      match cause {
+        io.Error(error) => fail Failure.cannot_spill(error)
+        OverLimit(over) =>
+          fail Failure.over_spill_limit(plan.edge_name(plan.edges[over.edge]), plan.spill_limit)
+      }
     }
   }
 }
@@ -106,6 +116,10 @@ fn Run.step(edit self, plan: Plan) {
   claim before Run.read_from(_, node, may_spill) {
     not may_spill or deadlock.stuck_producers(old @relay).get(node) == true
   }
+
+  // Its only files are the relay's spills, which the limit covers.
+  claim never uses files except [Spill.push, Spill.pop]
+  claim never uses Spill.push except [Relay.push_output]
 
   is_stuck = deadlock.stuck_producers(@relay)
   for pipe in @wait(plan, is_stuck) {

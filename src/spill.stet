@@ -24,6 +24,7 @@ pub type Spill {
 }
   claim @size == untaken(@older).size + untaken(@newer).size
   claim if @older is some(segment) { segment.taken < segment.size }
+  claim if @newer is some(segment) { segment.taken == 0 }
 
 spec fn untaken(segment: Segment?) -> [u8] {
   if segment is some(kept) { kept.written[kept.taken..] } else { [] }
@@ -43,11 +44,16 @@ pub fn Spill.new() -> Spill {
 }
 
 // The total size of its files. A file keeps the bytes that were popped until all of them have been.
-pub fn Spill.disk_used(self) -> Int { (@older?.size else 0) + (@newer?.size else 0) }
+pub fn Spill.disk_used(self) -> Int {
+  claim result >= @size and (result == 0) == (@size == 0)
+
+  (@older?.size else 0) + (@newer?.size else 0)
+}
 
 pub fn Spill.push(edit self, bytes: [u8]) {
   claim @contents() == (old self).contents() + if succeeds { bytes } else { [] }
   claim @is_intact == old @is_intact
+  claim @disk_used() == (old self).disk_used() + if succeeds { bytes.size } else { 0 }
 
   if @newer is none {
     @newer = Segment { file: file_changes.create_unnamed(io.temp_folder()) }
@@ -68,6 +74,7 @@ pub fn Spill.pop(edit self, max_bytes: Size) -> List<u8> {
   claim if succeeds and @is_intact { result + @contents() == (old self).contents() }
   claim if fails { @size == old @size and not @is_intact }
   claim if @is_intact { old @is_intact }
+  claim @disk_used() <= (old self).disk_used()
 
   if @older is none { @older = @newer.take() }
   edit segment = @older else panic("the bytes are in one file or the other")

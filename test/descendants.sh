@@ -40,11 +40,12 @@ names=
 await_loaders="for name in $names; do until [ -s \$name.pid ]; do sleep 0.1; done; done"
 
 # Adds the lines on standard input to the graph, and expects the run to stop with this exit code.
+# A second argument names the folder for spills, which is otherwise missing.
 check_stop() {
   rm -f ./*.pid
   cat loaders - > job
   code=0
-  TMPDIR="$PWD/missing" timeout 60 sh -c 'RUNNER=$$ exec "$PROGRAM" job' 2> err || code=$?
+  TMPDIR="${2:-$PWD/missing}" timeout 60 sh -c 'RUNNER=$$ exec "$PROGRAM" job' 2> err || code=$?
   [ "$code" = "$1" ] || fail "expected exit code $1, but got $code"
 
   survivors=
@@ -64,13 +65,22 @@ node sender: $await_loaders; kill -${pair%:*} \$RUNNER
 END
 done
 
-# This diamond has to spill, and has nowhere to do it.
-check_stop 3 <<END
-node numbers: $await_loaders; seq 1000000
+diamond="node numbers: $await_loaders; seq 1000000
 node body: cat
 node all: cat > /dev/null
 edge numbers -> body
 edge numbers -> all
 edge body -> all
-merge all concat
+merge all concat"
+
+# That diamond has to spill, and has nowhere to do it.
+check_stop 3 <<END
+$diamond
 END
+
+# Here it has somewhere, but reaches its limit.
+check_stop 3 "$PWD" <<END
+$diamond
+spill 1M
+END
+grep -q 'needs more than the spill limit' err || fail "the run stopped for another reason"
