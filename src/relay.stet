@@ -48,11 +48,7 @@ proof fn files_hold_only_spilled_bytes(merges: [Merge]) {
 
   prove every merge in merges {
     merge.disk_used() <= merge.inputs.sum(channel => channel.spilled)
-  } by {
-    sum_le(merge.inputs, channel => channel.spill.disk_used(), channel => channel.spilled)
   }
-
-  sum_le(merges, merge => merge.disk_used(), merge => merge.inputs.sum(channel => channel.spilled))
 }
 
 // How many bytes would go to disk, if each of these edges were given `count` more.
