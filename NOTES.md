@@ -2,8 +2,8 @@
 
 ## Rules that must always hold
 1. A graph with a cycle is rejected before any command starts.
-2. A consumer gets all of its producer's bytes, in order, unless it exits first. Then the edge is
-   reported as cut.
+2. A consumer gets all of its producer's bytes, in order, unless it exits or is stopped first. Then
+   the edge is reported as cut.
 3. No edge's buffer ever holds more than its bound. That covers memory alone, and the spill limit
    covers the disk.
 4. A producer is held back only while the buffer of a consumer that's still running is full.
@@ -16,6 +16,13 @@
    it.
 10. When a run gives up for the limit, the runner lets no consumer take part of its input for the
     whole.
+11. Under either stop rule, the runner never lets a command see its input end unless every command
+    with an edge to it has succeeded.
+12. With `stop-downstream`, a command that no failed command feeds, directly or through others, is
+    never stopped for a failure, and gets all of its input unless it exits first.
+13. Neither a failure nor waiting for a command's exit ever locks the runner up.
+14. Once its stop has begun, a command is sent nothing more, holds no producer back, and causes no
+    spill. It hasn't succeeded, even if it then exits 0.
 
 ## Other rules
 - An edge's count is the bytes written to its consumer's pipe. If it's cut, some may have gone unread.
@@ -33,18 +40,29 @@
 - Once all of a command's consumers have exited, its output is closed. If it then dies of SIGPIPE, or
   exits with 141, that isn't a failure. Nor is a cut edge. A SIGPIPE that comes sooner, or after the
   command has ended its own output, is a failure.
-- A command that fails doesn't stop the others. Its consumers see their input end, as in a shell.
+- `allow` goes by the shell's exit code. A shell that's killed is never allowed, but one that exits
+  with 128 plus the signal that killed its program is, if that code is listed.
+- Under a stop rule, an output that has closed counts as unfinished until its command succeeds. So a
+  line merge holds back a last line that lacks its newline, as it does any unfinished line, and an
+  edge is cut if its consumer exits meanwhile.
+- The runner looks for failures once it has started every command. It takes in all the exits that it
+  finds together before it stops anything, so each of those commands keeps its own line.
+- To its producers, a command that's stopped for a failure counts as having exited. Its own output
+  is neither read nor closed, so it gets no SIGPIPE while it cleans up.
+- A failure that comes to light after the runner was interrupted or gave up stops nothing more.
 - A consumer that closes its input but keeps running holds its producer back until it exits.
 - On SIGINT, SIGTERM or SIGHUP, or when the runner gives up, each running command and all of the
   processes that it started get SIGTERM, and SIGKILL after 2 seconds. The runner closes no input
   first, so that no consumer takes part of its input for the whole. The report is still printed, and
-  a signal then ends the runner.
+  a signal then ends the runner. A command that a failure had already stopped keeps that line in the
+  report, and gets no second SIGTERM.
 - A stop always begins with SIGTERM, since commands need to clean up. So a program that survives it,
   behind a pipe inside its own node, may see its input end.
 - If the runner dies in any other way, as by SIGKILL, its commands are killed too, but a consumer
   may see its input end first.
 - A command has exited once its shell has. What it left in the background runs on, unless a signal
-  killed the shell. A command's parent is a helper process, so `$PPID` isn't the runner.
+  killed the shell. No failure stops that, and if it holds the command's input, it sees it end under
+  any rule. A command's parent is a helper process, so `$PPID` isn't the runner.
 - Commands share the runner's standard error, folder and environment, apart from variables that
   begin with `STET_`. They get none of its other open files. They have no controlling terminal, so
   they can't prompt for a password.
