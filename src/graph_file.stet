@@ -1,6 +1,6 @@
 // Reads the text of a graph file. README.md describes the format.
 import settings
-import ./plan { Bound, Edge, MergeRule, Node, Plan }
+import ./plan { AllowedCode, Bound, Edge, MergeRule, Node, Plan }
 
 const default_bound = 64 << 10
 const default_spill_limit = 8 << 30
@@ -11,12 +11,14 @@ pub data Mistake { line: Int?, message: Text }
 
 type EdgeLine { line: Int, from: Text, to: Text, bound: Bound? }
 type MergeLine { line: Int, rule: MergeRule }
+type AllowLine { line: Int, codes: List<AllowedCode> }
 
 // What the lines say. Names are looked up afterward, so that the lines can be in any order.
 type Draft {
   commands: Map<Text, Text> = Map(),
   edges: List<EdgeLine> = [],
   merges: Map<Text, MergeLine> = Map(),
+  allows: Map<Text, AllowLine> = Map(),
   bound: Bound? = none,
   spill_limit: Size? = none,
 }
@@ -44,7 +46,8 @@ fn Draft.add_line(edit self, line: Int, text: Str) {
   // A command runs to the end of its line, where a # is for the shell to interpret.
   if text.words().first() == "node" { return @add_node(line, text) }
 
-  match text.cut('#').0.words().list() {
+  words = text.cut('#').0.words().list()
+  match words {
     [] => {}
     ["edge", from, "->", to] => @edges.push(EdgeLine { line, from, to, bound: none })
     ["edge", from, "->", to, "buffer", size] => {
@@ -66,7 +69,12 @@ fn Draft.add_line(edit self, line: Int, text: Str) {
       @spill_limit = parse_spill_limit(line, size)
     }
     ["spill", ..] => fail mistake(line, "expected `spill SIZE`")
-    else => fail mistake(line, "expected `node`, `edge`, `merge`, `buffer` or `spill`")
+    ["allow", name, _, ..] => {
+      if @allows.has(name) { fail mistake(line, "{name} already has an `allow` line") }
+      @allows[name] = AllowLine { line, codes: words[2..].map(code => parse_code(line, code)) }
+    }
+    ["allow", ..] => fail mistake(line, "expected `allow NODE CODE ...`")
+    else => fail mistake(line, "expected `node`, `edge`, `merge`, `buffer`, `spill` or `allow`")
   }
 }
 
@@ -93,6 +101,11 @@ fn parse_bound(line: Int, text: Str) -> Bound {
 
 fn parse_spill_limit(line: Int, text: Str) -> Size {
   parse_size(text) else fail mistake(line, "{text} isn't a spill limit, such as 0, 500M or 20G")
+}
+
+fn parse_code(line: Int, text: Str) -> AllowedCode {
+  if text.parse_digits(10) is some(number) and AllowedCode.of(number) is some(code) { return code }
+  fail mistake(line, "{text} isn't an exit code from 1 to 255")
 }
 
 fn position_of(positions: Map<Text, Size>, line: Int, name: Str) -> Size {
@@ -124,6 +137,10 @@ fn Draft.resolve_nodes(self, positions: Map<Text, Size>, edges: [Edge]) -> List<
     }
 
     nodes[position].rule = merge.rule
+  }
+
+  for name, allow in @allows {
+    nodes[position_of(positions, allow.line, name)].allowed_codes = allow.codes
   }
 
   nodes

@@ -36,13 +36,20 @@ test "the spill limit is 8 GiB unless a line anywhere in the file says otherwise
   expect parse(text).spill_limit == limit
 }
 
+test "an `allow` line anywhere in the file lists codes for just its node" {
+  nodes = "node a: x\nnode b: y\n"
+  parsed = parse(each("allow b 1 255\n{nodes}", "{nodes}allow b 1 255  # 2"))
+  expect parsed.nodes[0].allowed_codes == [] and parsed.nodes[1].allowed_codes == [1, 255]
+}
+
 test "a file from a Windows editor is read" {
   expect parse("\u{feff}node a: x\r\n").nodes == [Node { name: "a", command: "x" }]
 }
 
 test "a mistake in a node is explained" {
   expect complaint("") == "0: the graph has no nodes"
-  expect complaint("nodes a: x") == "1: expected `node`, `edge`, `merge`, `buffer` or `spill`"
+  expect complaint("nodes a: x")
+    == "1: expected `node`, `edge`, `merge`, `buffer`, `spill` or `allow`"
   expect complaint(each("node", "node a", "node a: ", "node : x", "node a b: x"))
     == "1: expected `node NAME: COMMAND`"
   expect complaint("node a>b: x")
@@ -84,6 +91,14 @@ test "a mistake in a merge is explained" {
   expect complaint(three_nodes + "merge a lines") == "4: a has no inputs to merge"
 }
 
+test "a mistake in an `allow` line is explained" {
+  code = each("0", "256", "-1", "+1", "1,2", "KILL", "99999999999999999999")
+  expect complaint("\nallow a 1 {code}") == "2: {code} isn't an exit code from 1 to 255"
+  expect complaint(each("allow", "allow a")) == "1: expected `allow NODE CODE ...`"
+  expect complaint("allow a 1\nallow a 2") == "2: a already has an `allow` line"
+  expect complaint(three_nodes + "allow d 1") == "4: there's no node named d"
+}
+
 test "a cycle is named" {
   expect complaint(three_nodes + "edge b -> b") == "0: the graph has a cycle: b -> b"
   expect complaint(three_nodes + "edge a -> b\nedge b -> c\nedge c -> b")
@@ -91,7 +106,9 @@ test "a cycle is named" {
 }
 
 test "a damaged file doesn't cause a panic" (position: u16, inserted: Text) {
-  valid = three_nodes + "edge a -> c buffer 1K\nedge b -> c\nmerge c lines\nbuffer 9\nspill 1M\n"
+  valid = three_nodes
+    + "edge a -> c buffer 1K\nedge b -> c\nmerge c lines\nbuffer 9\nspill 1M\n"
+    + "allow a 1 2\n"
   at = Int(position) % valid.size
   _ = complaint(valid[..at] + inserted + valid[at + 1..])
 }

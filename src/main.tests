@@ -41,6 +41,17 @@ test "a command that fails makes the run fail" with scenarios {
   })
 }
 
+test "an exit code is allowed for just the node that lists it" with scenarios {
+  with_graph("node a: first\nnode b: second\nallow a 1 2", () => {
+    (first, second, note, exit_code) =
+      each((2, 0, ", allowed", 0), (0, 0, "", 0), (3, 0, "", 1), (1, 1, ", allowed", 1))
+    Exec.register("/bin/sh", Script { code: first }, ["first"])
+    Exec.register("/bin/sh", Script { code: second }, ["second"])
+    expected = "node a: exit {first}{note}\nnode b: exit {second}\n"
+    expect run_command("job") == CommandResult { exit_code, stderr: expected }
+  })
+}
+
 test "only a SIGPIPE is excused when the consumer exits first" with scenarios {
   with_graph("node a: produce\nnode b: quit\nedge a -> b", () => {
     (code, note, exit_code) = each((141, ", after its consumers exited", 0), (1, "", 1))

@@ -7,7 +7,15 @@ pub type Bound = Size where it >= 1
 // passes on whole lines as they arrive.
 pub type MergeRule = concat | lines
 
-pub data Node { name: Text, command: Text, rule: MergeRule = :concat }
+// An exit code that counts as success for one node, besides 0.
+pub type AllowedCode = Int where 1 <= it <= 255
+
+pub data Node {
+  name: Text,
+  command: Text,
+  rule: MergeRule = :concat,
+  allowed_codes: List<AllowedCode> = [],
+}
 
 // `from` and `to` are positions in the list of nodes.
 pub data Edge { from: Size, to: Size, bound: Bound }

@@ -1,13 +1,7 @@
 // What the runner says at the end: how each command exited, and what passed along each edge.
 import ./channel { Channel }
-import ./commands { Exit }
 import ./plan { Plan }
 import ./runner { Failure, Run }
-
-const sigpipe = 13
-
-// A shell exits with this plus the number of the signal that killed its command.
-const shell_signal_base = 128
 
 pub fn text(plan: Plan, run: Run) -> Text {
   var lines = List<Text>()
@@ -32,21 +26,11 @@ pub fn describe_failure(failure: Failure) -> Text {
 }
 
 pub fn is_success(run: Run) -> Bool {
-  every node in 0..run.exits.size { run.exits[node] is some(:exited(0)) or is_excused(run, node) }
-}
-
-// Whether the node ended only because all of its consumers had exited, as `yes` does in
-// `yes | head`.
-fn is_excused(run: Run, node: Size) -> Bool {
-  run.was_cut_off[node] and run.exits[node] is some(exit) and is_sigpipe(exit)
-}
-
-fn is_sigpipe(exit: Exit) -> Bool {
-  exit == :killed(sigpipe) or exit == :exited(shell_signal_base + sigpipe)
+  run.verdicts.all(verdict => verdict is some(known) and known.is_success())
 }
 
 fn describe_node(run: Run, node: Size) -> Text {
-  exit = run.exits[node] else return "not started"
+  (some(exit), some(verdict)) = (run.exits[node], run.verdicts[node]) else return "not started"
   ending = match exit {
     :exited(code) => "exit {code}"
     :killed(signal) => "killed by signal {signal}"
@@ -54,7 +38,11 @@ fn describe_node(run: Run, node: Size) -> Text {
     :unknown => "exit unknown"
   }
 
-  if is_excused(run, node) { "{ending}, after its consumers exited" } else { ending }
+  match verdict {
+    :succeeded | :failed => ending
+    :allowed => "{ending}, allowed"
+    :excused => "{ending}, after its consumers exited"
+  }
 }
 
 fn describe_edge(channel: Channel) -> Text {

@@ -7,6 +7,7 @@ import ./plan { Plan }
 import ./progress { Interval, Progress }
 import ./relay { OverLimit, Relay }
 import ./spill { Spill }
+import ./verdict { Verdict }
 
 // Why a run was given up.
 pub type Failure =
@@ -17,11 +18,12 @@ pub type Failure =
 
 pub type Run {
   pub readonly relay: Relay,
-  pub readonly exits: List<Exit?>,  // For each node, or none if it hasn't exited.
+  pub readonly exits: List<Exit?>,        // For each node, or none if it hasn't exited.
+  pub readonly verdicts: List<Verdict?>,  // For each node, or none if it's too soon to say.
 
   // For each node, whether its output was closed while it was running, because all of its consumers
   // had exited.
-  pub readonly was_cut_off: List<Bool>,
+  was_cut_off: List<Bool>,
 
   progress: Progress?,
   started: Size = 0,
@@ -34,6 +36,7 @@ pub fn Run.new(plan: Plan, log_every: Interval? = none) -> Run {
   var run = Run {
     relay: Relay.new(plan),
     exits: List.filled(plan.nodes.size, none),
+    verdicts: List.filled(plan.nodes.size, none),
     was_cut_off: List.filled(plan.nodes.size, false),
     progress: log_every.map(interval => Progress.new(plan, interval)),
   }
@@ -55,7 +58,7 @@ pub fn Run.execute(edit self, plan: Plan) {
   claim never uses Run.read_from except [Run.step]
 
   @run_to_end(plan) catch failure {
-    tasks.uncanceled(forever, () => @stop())
+    tasks.uncanceled(forever, () => @stop(plan))
     fail failure
   }
 }
@@ -77,7 +80,7 @@ fn Run.run_to_end(edit self, plan: Plan) {
 
 // This closes no pipes, since a consumer would take that for the true end of its input, and might
 // save or send a partial result.
-fn Run.stop(edit self) {
+fn Run.stop(edit self, plan: Plan) {
   claim never uses Commands.close
 
   for node in 0..@started {
@@ -87,7 +90,7 @@ fn Run.stop(edit self) {
   for node in @started..@exits.size { @relay.mark_exited(node, 0) }
   while @running > 0 {
     _ = Commands.wait([])
-    @collect_endings()
+    @collect_endings(plan)
   }
 }
 
@@ -129,7 +132,7 @@ fn Run.step(edit self, plan: Plan) {
     }
   }
 
-  @collect_endings()
+  @collect_endings(plan)
   @close_finished_pipes()
   if edit @progress is some(progress) and (progress.time_left() <= 0s or @running == 0) {
     progress.log(@relay)
@@ -252,7 +255,7 @@ fn Run.write_offer(edit self, node: Size) -> Bool {
   true
 }
 
-fn Run.collect_endings(edit self) {
+fn Run.collect_endings(edit self, plan: Plan) {
   // A merge is closed just when its command has exited.
   claim every Commands.next_ending returned answer {
     if answer is some(ending) {
@@ -267,10 +270,12 @@ fn Run.collect_endings(edit self) {
   }
 
   while Commands.next_ending() is some(ending) {
-    @exits[ending.node] = ending.exit
+    node = ending.node
+    @exits[node] = ending.exit
+    @verdicts[node] = verdict.judge(ending.exit, plan.nodes[node].allowed_codes, @was_cut_off[node])
     @running -= 1
-    @relay.mark_exited(ending.node, ending.unread)
-    @open_pipes.retain(pipe => pipe != :input(ending.node))
+    @relay.mark_exited(node, ending.unread)
+    @open_pipes.retain(pipe => pipe != :input(node))
   }
 }
 
