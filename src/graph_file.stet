@@ -1,6 +1,6 @@
 // Reads the text of a graph file. README.md describes the format.
 import settings
-import ./plan { AllowedCode, Bound, Edge, MergeRule, Node, Plan }
+import ./plan { AllowedCode, Bound, Edge, FailureRule, MergeRule, Node, Plan }
 
 const default_bound = 64 << 10
 const default_spill_limit = 8 << 30
@@ -21,6 +21,7 @@ type Draft {
   allows: Map<Text, AllowLine> = Map(),
   bound: Bound? = none,
   spill_limit: Size? = none,
+  on_failure: FailureRule? = none,
 }
 
 pub fn parse(text: Str) -> Plan {
@@ -32,7 +33,8 @@ pub fn parse(text: Str) -> Plan {
   for position, name in draft.commands.keys() { positions[name] = position }
   edges = draft.resolve_edges(positions)
   nodes = draft.resolve_nodes(positions, edges)
-  checked = Plan.new(nodes, edges, draft.spill_limit else default_spill_limit) catch cycle {
+  spill_limit = draft.spill_limit else default_spill_limit
+  checked = Plan.new(nodes, edges, spill_limit, draft.on_failure else :carry_on) catch cycle {
     fail mistake(none, "the graph has a cycle: {cycle.names.join(" -> ")} -> {cycle.names[0]}")
   }
 
@@ -69,12 +71,22 @@ fn Draft.add_line(edit self, line: Int, text: Str) {
       @spill_limit = parse_spill_limit(line, size)
     }
     ["spill", ..] => fail mistake(line, "expected `spill SIZE`")
+    ["on-failure", word]
+        if FailureRule.all.first_where(rule => rule.word == word) is some(rule) => {
+      if @on_failure is not none { fail mistake(line, "the rule for a failure is already set") }
+      @on_failure = rule
+    }
+    ["on-failure", ..] =>
+      fail mistake(line, "expected `on-failure` and `continue`, `stop-downstream` or `stop-all`")
     ["allow", name, _, ..] => {
       if @allows.has(name) { fail mistake(line, "{name} already has an `allow` line") }
       @allows[name] = AllowLine { line, codes: words[2..].map(code => parse_code(line, code)) }
     }
     ["allow", ..] => fail mistake(line, "expected `allow NODE CODE ...`")
-    else => fail mistake(line, "expected `node`, `edge`, `merge`, `buffer`, `spill` or `allow`")
+    else => {
+      kinds = "`node`, `edge`, `merge`, `buffer`, `spill`, `on-failure` or `allow`"
+      fail mistake(line, "expected {kinds}")
+    }
   }
 }
 

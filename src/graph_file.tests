@@ -36,6 +36,18 @@ test "the spill limit is 8 GiB unless a line anywhere in the file says otherwise
   expect parse(text).spill_limit == limit
 }
 
+test "a failure stops nothing unless a line anywhere in the file says otherwise" {
+  expect parse("node a: x").on_failure == :carry_on
+
+  (word, rule) = each(
+    ("continue", FailureRule.carry_on),
+    ("stop-downstream", FailureRule.stop_downstream),
+    ("stop-all", FailureRule.stop_all),
+  )
+  text = each("on-failure {word}\nnode a: x", "node a: x\non-failure {word}  # A comment.")
+  expect parse(text).on_failure == rule
+}
+
 test "an `allow` line anywhere in the file lists codes for just its node" {
   nodes = "node a: x\nnode b: y\n"
   parsed = parse(each("allow b 1 255\n{nodes}", "{nodes}allow b 1 255  # 2"))
@@ -49,7 +61,7 @@ test "a file from a Windows editor is read" {
 test "a mistake in a node is explained" {
   expect complaint("") == "0: the graph has no nodes"
   expect complaint("nodes a: x")
-    == "1: expected `node`, `edge`, `merge`, `buffer`, `spill` or `allow`"
+    == "1: expected `node`, `edge`, `merge`, `buffer`, `spill`, `on-failure` or `allow`"
   expect complaint(each("node", "node a", "node a: ", "node : x", "node a b: x"))
     == "1: expected `node NAME: COMMAND`"
   expect complaint("node a>b: x")
@@ -91,6 +103,13 @@ test "a mistake in a merge is explained" {
   expect complaint(three_nodes + "merge a lines") == "4: a has no inputs to merge"
 }
 
+test "a mistake in the rule for a failure is explained" {
+  expect complaint("\non-failure " + each("", "stop", "stop_all", "carry_on", "stop-all continue"))
+    == "2: expected `on-failure` and `continue`, `stop-downstream` or `stop-all`"
+  expect complaint("on-failure continue\non-failure continue")
+    == "2: the rule for a failure is already set"
+}
+
 test "a mistake in an `allow` line is explained" {
   code = each("0", "256", "-1", "+1", "1,2", "KILL", "99999999999999999999")
   expect complaint("\nallow a 1 {code}") == "2: {code} isn't an exit code from 1 to 255"
@@ -108,7 +127,7 @@ test "a cycle is named" {
 test "a damaged file doesn't cause a panic" (position: u16, inserted: Text) {
   valid = three_nodes
     + "edge a -> c buffer 1K\nedge b -> c\nmerge c lines\nbuffer 9\nspill 1M\n"
-    + "allow a 1 2\n"
+    + "allow a 1 2\non-failure stop-all\n"
   at = Int(position) % valid.size
   _ = complaint(valid[..at] + inserted + valid[at + 1..])
 }

@@ -93,6 +93,33 @@ test "if a command can't be started, the others are stopped" with scenarios {
   })
 }
 
+test "a stopped command's line names the failure that first reached it" with scenarios {
+  text = """
+    on-failure stop-downstream
+    node late: late
+    node early: early
+    node copy: stubborn
+    node save: stubborn
+    edge early -> copy
+    edge late -> save
+    edge copy -> save
+    merge save lines
+    """
+  with_graph(text, () => {
+    Exec.register("/bin/sh", Script { code: 1, steps: [:sleep(2s)] }, ["late"])
+    Exec.register("/bin/sh", Script { code: 2, steps: [:sleep(1s)] }, ["early"])
+    Exec.register("/bin/sh", Script { ignores_signals: true, steps: [:sleep(1h)] }, ["stubborn"])
+    outcome = run_command("job")
+    expect outcome.exit_code == 1
+    expect outcome.stderr.lines()[..4] == [
+      "node late: exit 1",
+      "node early: exit 2",
+      "node copy: stopped because early failed",
+      "node save: stopped because early failed",
+    ]
+  })
+}
+
 data Record is Json { msg: Text, edge: Text, bytes: Int?, buffered: Int?, held_ms: Int? }
 
 fn summary(line: Str) -> Text {

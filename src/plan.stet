@@ -7,6 +7,13 @@ pub type Bound = Size where it >= 1
 // passes on whole lines as they arrive.
 pub type MergeRule = concat | lines
 
+// Which other commands are stopped when one fails.
+pub table FailureRule | word: Str {
+  carry_on            | "continue"
+  stop_downstream     | "stop-downstream"
+  stop_all            | "stop-all"
+}
+
 // An exit code that counts as success for one node, besides 0.
 pub type AllowedCode = Int where 1 <= it <= 255
 
@@ -24,6 +31,7 @@ pub type Plan {
   pub readonly nodes: List<Node>,
   pub readonly edges: List<Edge>,
   pub readonly spill_limit: Size,  // How many bytes the temporary files may take up together.
+  pub readonly on_failure: FailureRule,
   consumers_first: ProofOnly<List<u32>>,
 } where edges.all(edge => edge.from < nodes.size and edge.to < nodes.size)
   // There's no cycle, since following any edge leads to an earlier place in one list.
@@ -38,7 +46,12 @@ spec fn rank(order: [u32], node: Int) -> Int {
 // Each of these nodes feeds the next, and the last feeds the first.
 pub data Cycle { names: List<Text> }
 
-pub fn Plan.new(take nodes: List<Node>, take edges: List<Edge>, spill_limit: Size) -> Plan {
+pub fn Plan.new(
+  take nodes: List<Node>,
+  take edges: List<Edge>,
+  spill_limit: Size,
+  on_failure: FailureRule = :carry_on,
+) -> Plan {
   require edges.all(edge => edge.from < nodes.size and edge.to < nodes.size)
 
   arcs: List<(Int, Int)> = edges.map(edge => (edge.from, edge.to))
@@ -52,7 +65,7 @@ pub fn Plan.new(take nodes: List<Node>, take edges: List<Edge>, spill_limit: Siz
     prove feeds.has_edge(edge.from, u32.wrap(edge.to))
   }
 
-  Plan { nodes, edges, spill_limit, consumers_first: proof_only(order) }
+  Plan { nodes, edges, spill_limit, on_failure, consumers_first: proof_only(order) }
 }
 
 pub fn Plan.edge_name(self, edge: Edge) -> Text {

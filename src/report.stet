@@ -6,7 +6,7 @@ import ./runner { Failure, Run }
 pub fn text(plan: Plan, run: Run) -> Text {
   var lines = List<Text>()
   for position, node in plan.nodes {
-    lines.push("node {node.name}: {describe_node(run, position)}")
+    lines.push("node {node.name}: {describe_node(plan, run, position)}")
   }
 
   for position, edge in plan.edges {
@@ -29,7 +29,7 @@ pub fn is_success(run: Run) -> Bool {
   run.verdicts.all(verdict => verdict is some(known) and known.is_success())
 }
 
-fn describe_node(run: Run, node: Size) -> Text {
+fn describe_node(plan: Plan, run: Run, node: Size) -> Text {
   (some(exit), some(verdict)) = (run.exits[node], run.verdicts[node]) else return "not started"
   ending = match exit {
     :exited(code) => "exit {code}"
@@ -42,6 +42,7 @@ fn describe_node(run: Run, node: Size) -> Text {
     :succeeded | :failed => ending
     :allowed => "{ending}, allowed"
     :excused => "{ending}, after its consumers exited"
+    :stopped_by(failed) => "stopped because {plan.nodes[failed].name} failed"
   }
 }
 

@@ -7,6 +7,7 @@ import ./plan { Plan }
 import ./progress { Interval, Progress }
 import ./relay { OverLimit, Relay }
 import ./spill { Spill }
+import ./stops
 import ./verdict { Verdict }
 
 // Why a run was given up.
@@ -18,8 +19,10 @@ pub type Failure =
 
 pub type Run {
   pub readonly relay: Relay,
-  pub readonly exits: List<Exit?>,        // For each node, or none if it hasn't exited.
-  pub readonly verdicts: List<Verdict?>,  // For each node, or none if it's too soon to say.
+  pub readonly exits: List<Exit?>,  // For each node, or none if it hasn't exited.
+
+  // For each node, or none until it exits or a failure stops it.
+  pub readonly verdicts: List<Verdict?>,
 
   // For each node, whether its output was closed while it was running, because all of its consumers
   // had exited.
@@ -53,7 +56,7 @@ pub fn Run.execute(edit self, plan: Plan) {
   claim never uses Relay.end_output except [Run.read_from]
   claim never uses Commands.write except [Run.write_offer]
   claim never uses Relay.mark_sent except [Run.write_offer]
-  claim never uses Relay.mark_exited except [Run.collect_endings, Run.stop]
+  claim never uses Relay.mark_exited except [Run.collect_endings, Run.stop, Run.stop_for]
   claim never uses Commands.close except [Run.read_from, Run.close_finished_pipes]
   claim never uses Run.read_from except [Run.step]
 
@@ -84,13 +87,13 @@ fn Run.stop(edit self, plan: Plan) {
   claim never uses Commands.close
 
   for node in 0..@started {
-    if @exits[node] is none { Commands.stop(node) }
+    if @verdicts[node] is none { Commands.stop(node) }
   }
 
   for node in @started..@exits.size { @relay.mark_exited(node, 0) }
   while @running > 0 {
     _ = Commands.wait([])
-    @collect_endings(plan)
+    _ = @collect_endings(plan)
   }
 }
 
@@ -132,7 +135,8 @@ fn Run.step(edit self, plan: Plan) {
     }
   }
 
-  @collect_endings(plan)
+  // Every ending is taken in first, since a command that has already succeeded isn't stopped.
+  for failed in @collect_endings(plan) { @stop_for(plan, failed) }
   @close_finished_pipes()
   if edit @progress is some(progress) and (progress.time_left() <= 0s or @running == 0) {
     progress.log(@relay)
@@ -255,7 +259,8 @@ fn Run.write_offer(edit self, node: Size) -> Bool {
   true
 }
 
-fn Run.collect_endings(edit self, plan: Plan) {
+// Returns the nodes that have just failed.
+fn Run.collect_endings(edit self, plan: Plan) -> List<Size> {
   // A merge is closed just when its command has exited.
   claim every Commands.next_ending returned answer {
     if answer is some(ending) {
@@ -269,13 +274,36 @@ fn Run.collect_endings(edit self, plan: Plan) {
       and ending.unread == unread
   }
 
+  var failed = List<Size>()
   while Commands.next_ending() is some(ending) {
     node = ending.node
     @exits[node] = ending.exit
-    @verdicts[node] = verdict.judge(ending.exit, plan.nodes[node].allowed_codes, @was_cut_off[node])
     @running -= 1
     @relay.mark_exited(node, ending.unread)
     @open_pipes.retain(pipe => pipe != :input(node))
+    if @verdicts[node] is some(:stopped_by(_)) { continue }
+
+    judged = verdict.judge(ending.exit, plan.nodes[node].allowed_codes, @was_cut_off[node])
+    @verdicts[node] = judged
+    if not judged.is_success() { failed.push(node) }
+  }
+
+  failed
+}
+
+// Stops the commands that the plan's rule says to, now that this one has failed.
+fn Run.stop_for(edit self, plan: Plan, failed: Size) {
+  is_running = @verdicts.map(known => known is none)
+  for node in stops.caused_by(failed, plan.on_failure, @relay, is_running) {
+    Commands.stop(node)
+    @verdicts[node] = :stopped_by(failed)
+
+    // Its edges in are cut now. What it leaves unread is only known once it has really exited.
+    @relay.mark_exited(node, 0)
+
+    // Its pipes are left alone. If they were closed, it would take its input for complete, or get a
+    // SIGPIPE while it cleans up.
+    @open_pipes.retain(pipe => pipe != :input(node) and pipe != :output(node))
   }
 }
 

@@ -12,6 +12,7 @@ pub type Verdict =
   | allowed  // Its `allow` line lists its exit code.
   | excused  // It ended only because all of its consumers had exited, as in `yes | head`.
   | failed
+  | stopped_by(Size)  // That node failed, so it no longer matters how this one exits.
 
 pub fn Verdict.is_success(self) -> Bool { self is :succeeded | :allowed | :excused }
 

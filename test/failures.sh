@@ -5,11 +5,12 @@ set -eu
 fail() { echo "$1"; cat job err; exit 1; }
 expect_line() { grep -qxE -- "$1" err || fail "expected '$1'"; }
 
-# Runs the graph on standard input, and checks its exit code and its output.
+# Runs the graph on standard input, and checks its exit code and its output. A command can signal
+# the runner, whose process id is in $RUNNER.
 run() {
   cat > job
   code=0
-  timeout 20 "$PROGRAM" job > out 2> err || code=$?
+  timeout 20 sh -c 'RUNNER=$$ exec "$PROGRAM" job' > out 2> err || code=$?
   [ "$code" = "$1" ] || fail "expected exit code $1, but got $code"
   [ "$(cat out)" = "$2" ] || fail "expected the output '$2', but got '$(cat out)'"
 }
@@ -23,3 +24,142 @@ node killed: kill -9 $$
 END
 expect_line 'node find: exit 1, allowed'
 expect_line 'node killed: killed by signal 9'
+
+run 2 '' <<'END'
+node a: echo started
+on-failure stop-all
+allow a 1 256
+END
+expect_line "pipegraph: line 3: 256 isn't an exit code from 1 to 255"
+
+run 1 '' <<'END'
+on-failure stop-all
+allow bad 1 2
+node bad: sleep 0.5; exit 4
+node long: sleep 30 && echo done
+END
+expect_line 'node long: stopped because bad failed'
+
+# Neither an allowed code nor a SIGPIPE for want of consumers stops anything.
+run 0 0 <<'END'
+on-failure stop-all
+allow find 1
+node src: yes
+node some: head -n 1000
+node find: grep n
+node count: sleep 0.5; wc -l
+edge src -> some
+edge some -> find
+edge find -> count
+END
+expect_line 'node find: exit 1, allowed'
+
+# A command that has already succeeded ends the chain.
+run 1 1 <<'END'
+on-failure stop-downstream
+node src: seq 3; sleep 1; exit 4
+node first: head -n 1
+node save: sleep 2; cat
+edge src -> first
+edge first -> save
+END
+expect_line 'node save: exit 0'
+
+# Commands that take 2 seconds to stop hold nothing back meanwhile, and cause no spill.
+run 1 100000 <<'END'
+on-failure stop-downstream
+spill 0
+node bad: sleep 0.5; exit 4
+node src: sleep 1; seq 100000
+node stubborn: trap '' TERM; cat > /dev/null && echo saved
+node count: wc -l
+node slow: trap '' TERM; cat > /dev/null
+edge bad -> slow
+edge src -> slow
+merge slow lines
+edge slow -> stubborn
+edge src -> stubborn
+merge stubborn concat
+edge src -> count
+END
+expect_line 'node stubborn: stopped because bad failed'
+expect_line 'edge src -> slow: 0 bytes, cut'
+
+# A stopped command can write while it cleans up. A producer with no consumer left gets a SIGPIPE.
+run 1 '' <<'END'
+on-failure stop-downstream
+node bad: until [ -e ready ]; do sleep 0.1; done; exit 4
+node endless: yes
+node tidy: trap 'sleep 0.3; echo bye; : > cleaned; exit 0' TERM; : > ready; sleep 30 & wait
+node save: cat
+edge endless -> tidy
+edge bad -> tidy
+merge tidy concat
+edge tidy -> save
+END
+[ -e cleaned ] || fail "a stopped command couldn't clean up"
+expect_line 'node tidy: stopped because bad failed'
+expect_line 'node endless: (killed by signal 13|exit 141), after its consumers exited'
+
+# The SIGKILL comes even while the runner is kept busy. The stream ends only after it.
+run 1 '' <<'END'
+on-failure stop-downstream
+node bad: until [ -s pid ]; do sleep 0.1; done; exit 4
+node stubborn: trap '' TERM; echo $$ > pid; exec sleep 30
+node endless: yes
+node busy: until [ -s pid ] && ! kill -0 "$(cat pid)" 2>&-; do head -c 10000000 > /dev/null; done
+edge bad -> stubborn
+edge endless -> busy
+END
+expect_line 'node stubborn: stopped because bad failed'
+expect_line 'node busy: exit 0'
+
+# Commands that exit while the runner can't look are each judged by their own exit.
+cat > pause <<'END'
+sleep 0.5
+kill -STOP "$RUNNER"
+: > go
+until [ -e bad ]; do sleep 0.1; done
+sleep 1
+kill -CONT "$RUNNER"
+END
+run 1 '' <<'END'
+on-failure stop-all
+node before: until [ -e go ]; do sleep 0.1; done; : > before
+node bad: until [ -e before ] && [ -e after ]; do sleep 0.1; done; : > bad; exit 4
+node after: until [ -e go ]; do sleep 0.1; done; : > after
+node pause: sh pause; sleep 30
+END
+expect_line 'node before: exit 0'
+expect_line 'node after: exit 0'
+expect_line 'node pause: stopped because bad failed'
+
+# A command that a failure has stopped keeps its line, and gets one SIGTERM, whatever ends the run.
+stopped='on-failure stop-downstream
+node bad: until [ -e trapped ]; do sleep 0.1; done; exit 4
+node stubborn: trap "echo >> terms" TERM; : > trapped; while :; do sleep 0.1; done
+edge bad -> stubborn'
+
+run 143 '' <<END
+$stopped
+node sender: until [ -e terms ]; do sleep 0.1; done; kill -TERM \$RUNNER; sleep 30
+END
+expect_line 'node stubborn: stopped because bad failed'
+expect_line 'node sender: stopped by the runner'
+expect_line 'pipegraph: the run was interrupted'
+[ "$(wc -l < terms)" = 1 ] || fail "expected one SIGTERM"
+
+rm trapped terms
+run 3 '' <<END
+$stopped
+spill 0
+node src: until [ -e terms ]; do sleep 0.1; done; seq 1000000
+node copy: cat
+node total: wc -l
+edge src -> copy
+edge copy -> total
+edge src -> total
+merge total concat
+END
+expect_line 'node stubborn: stopped because bad failed'
+expect_line 'node total: stopped by the runner'
