@@ -3,9 +3,10 @@ import ./buffer { Buffer }
 import ./plan { Bound }
 import ./spill { Spill }
 
-// An edge is `open` while its producer may write more. It's `cut` if its consumer exited without
-// having read everything.
-pub type State = open | ended | cut
+// An edge is `open` while its producer may write more. It's `pending` once the output has closed,
+// if that doesn't count as its end until the producer has succeeded. It's `cut` if its consumer
+// exited or was stopped without having read everything.
+pub type State = open | pending | ended | cut
 
 pub type Channel {
   pub readonly buffer: Buffer,
@@ -81,8 +82,8 @@ pub spec fn Channel.has_sent(self, earlier: Channel, count: Int) -> Bool {
 }
 
 // Whether this is `earlier`, once it has been told that no more will come.
-pub spec fn Channel.has_ended(self, earlier: Channel) -> Bool {
-  @state is :ended
+pub spec fn Channel.has_ended(self, earlier: Channel, is_final: Bool) -> Bool {
+  (if is_final { @state is :ended } else { @state is :pending })
     and @given == earlier.given
     and @sent == earlier.sent
     and @buffer.bound == earlier.buffer.bound
@@ -104,7 +105,7 @@ pub fn Channel.is_done(self) -> Bool {
 
   claim result == (@state is :cut or @is_complete())
 
-  @state is not :open and @buffer.size == 0 and @spill.size == 0
+  @state is :ended | :cut and @buffer.size == 0 and @spill.size == 0
 }
 
 pub fn Channel.holds_producer(self) -> Bool { @state is :open and @buffer.room() == 0 }
@@ -116,7 +117,7 @@ pub fn Channel.ready_lines(self) -> [u8] {
   claim (result.size > 0) == @has_ready_line()
 
   if @whole_lines_size > 0 { return @buffer.front().first_items(@whole_lines_size) }
-  if @state is :open and @buffer.room() > 0 { return [] }
+  if @state is :open | :pending and @buffer.room() > 0 { return [] }
   @buffer.front()
 }
 
@@ -173,11 +174,12 @@ pub fn Channel.mark_sent(edit self, count: Size) {
   }
 }
 
-pub fn Channel.end(edit self) {
-  require @state is :open
-  claim @has_ended(old self)
+// Records that no more bytes will come. Unless that's final, the edge is left pending.
+pub fn Channel.end(edit self, is_final: Bool = true) {
+  require @state is :open | :pending
+  claim @has_ended(old self, is_final)
 
-  @state = :ended
+  @state = if is_final { :ended } else { :pending }
 }
 
 pub fn Channel.cut(edit self) {

@@ -13,7 +13,8 @@ import ./relay { Relay }
 // with output to read. To see why, follow the waits until they lead nowhere new, and take the
 // blocked writer there that's furthest downstream. Its full edges can only lead to waiting readers.
 //
-// A consumer that's merely slow has bytes on offer, so it waits for nobody, and ends any circle.
+// A consumer that's merely slow has bytes on offer, so it waits for nobody, and ends any circle. A
+// command whose output has closed is held by nobody, but a merge may still be waiting for its exit.
 pub fn stuck_producers(relay: Relay) -> List<Bool> {
   // A consumer that has bytes on offer never causes a spill. That there's a circle is only tested.
   claim result.size == relay.merges.size

@@ -73,3 +73,33 @@ test "a merge that's held itself can still be waiting for its input" {
   relay.mark_sent(3, 2)
   expect stuck_names(relay) == "ac"
 }
+
+test "waiting for a command's exit can be part of a circle" {
+  var relay =
+    relay_of(["edge a -> b", "edge b -> c", "edge a -> c", "merge c concat", "on-failure stop-all"])
+  relay.end_output(1)
+  relay.push_output(0, "aa")
+  relay.mark_sent(1, 2)
+  expect stuck_names(relay) == "a"
+
+  relay.mark_succeeded(1)
+  expect stuck_names(relay) == ""
+}
+
+test "a command whose output has closed isn't waiting for a full edge" {
+  var relay = relay_of([
+    "edge a -> c",
+    "edge b -> c",
+    "edge b -> d",
+    "edge a -> d",
+    "merge c concat",
+    "merge d concat",
+    "on-failure stop-all",
+  ])
+  relay.push_output(0, "aa")
+  relay.push_output(1, "bb")
+  relay.mark_sent(2, 2)
+  relay.mark_sent(3, 2)
+  relay.end_output(0)
+  expect stuck_names(relay) == ""
+}

@@ -33,7 +33,7 @@ pub type Merge {
     @latest == write.input and @is_mid_line == (write.last_byte != '\n')
   }
   claim @latest < @inputs.size or (@latest == 0 and not @is_mid_line)
-  // An edge is cut only once its consumer has exited, and none is still open after that.
+  // An edge is cut only once its consumer has exited or is stopped, and none is open after that.
   claim every channel in @inputs {
     if @is_closed {
       channel.state is :cut or channel.is_complete()
@@ -105,11 +105,11 @@ pub fn Merge.push(edit self, input: Size, bytes: [u8]) {
   @inputs[input].push(bytes)
 }
 
-pub fn Merge.end(edit self, input: Size) {
-  claim @inputs[input].has_ended(old @inputs[input]) and @keeps_others(old self, input)
+pub fn Merge.end(edit self, input: Size, is_final: Bool = true) {
+  claim @inputs[input].has_ended(old @inputs[input], is_final) and @keeps_others(old self, input)
   claim @disk_used() == (old self).disk_used()
 
-  @inputs[input].end()
+  @inputs[input].end(is_final)
 }
 
 // Whether the command has been sent all that it will ever get.
@@ -199,13 +199,13 @@ fn offer_of(input: Size, bytes: [u8]) -> Offer? {
   if bytes.is_empty() { none } else { Offer { input, bytes } }
 }
 
-// If there's nothing to offer, returns the inputs whose next bytes could change that.
+// If there's nothing to offer, returns the inputs whose next bytes, or end, could change that.
 pub fn Merge.awaited_inputs(self) -> List<Size> {
   // A merge never waits for an input that has ended, or whose producer it's holding back.
   claim every input in result {
     input < @inputs.size
       and if @is_intact() {
-        @inputs[input].state is :open and @inputs[input].buffer.room() > 0
+        @inputs[input].state is :open | :pending and @inputs[input].buffer.room() > 0
       }
   }
 
@@ -267,8 +267,8 @@ pub fn Merge.mark_sent(edit self, count: Size) {
   @sent_through[input] = @sent
 }
 
-// Records that the command has exited, and left the last `unread` bytes that it was sent in its
-// pipe. That cuts each edge that it didn't read to the end.
+// Records that the command has exited or is stopped, and left the last `unread` bytes that it was
+// sent in its pipe. That cuts each edge that it didn't read to the end.
 pub fn Merge.close(edit self, unread: Int) {
   // Just those edges are left uncut that were sent in full, and have no byte among the unread.
   claim @is_closed and @inputs.size == old @inputs.size

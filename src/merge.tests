@@ -87,6 +87,29 @@ test "a last line gets the newline that it lacks, which no edge counts" {
   expect merge.inputs.map(input => input.sent) == [0, 1, 1]
 }
 
+test "concat doesn't go on from an input that's pending" {
+  var merge = Merge.new(:concat, [8, 8])
+  merge.push(0, "first")
+  merge.end(0, is_final: false)
+  merge.push(1, "second")
+  merge.end(1)
+  expect merge.drain() == "first" and merge.awaited_inputs() == [0]
+
+  merge.end(0)
+  expect merge.drain() == "second" and merge.is_done()
+}
+
+test "a line merge adds no newline for an input that's pending" {
+  var merge = Merge.new(:lines, [4])
+  (text, sent_early, sent_late) = each(("a\nb", "a\n", "b\n"), ("long", "long", "\n"))
+  merge.push(0, text)
+  merge.end(0, is_final: false)
+  expect merge.drain() == sent_early and not merge.is_done()
+
+  merge.end(0)
+  expect merge.drain() == sent_late and merge.is_done()
+}
+
 test "a command that exits in the middle of a line is offered no more" {
   var merge = Merge.new(:lines, [2])
   merge.push(0, "ab")

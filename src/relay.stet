@@ -1,5 +1,5 @@
 // All of the bytes that are between commands, and the rule for when a producer is held back.
-import ./channel { Channel }
+import ./channel { Channel, State }
 import ./merge { Merge }
 import ./plan { Bound, Plan }
 
@@ -18,6 +18,10 @@ pub type Relay {
   pub readonly producers: List<List<Size>>,  // The node behind each input of each merge.
   places: List<Place>,                       // One for each edge.
   pub readonly spill_limit: Size,
+
+  // For each node, whether its output counts as ended once it closes. Under a stop rule, that takes
+  // its success.
+  pub readonly may_end: List<Bool>,
 }
   // The temporary files together are never larger than the limit.
   claim total_disk_used(@merges) <= @spill_limit
@@ -83,13 +87,14 @@ pub spec fn Relay.has_gained(self, earlier: Relay, node: Int, bytes: [u8]) -> Bo
   }
 }
 
-// Whether this is `earlier`, once each open edge from the node, and no other, has ended.
-pub spec fn Relay.has_ended(self, earlier: Relay, node: Int) -> Bool {
+// Whether this is `earlier`, once each edge from the node that was in this state, and no other, has
+// ended, or is pending if it may not end yet.
+pub spec fn Relay.has_ended(self, earlier: Relay, node: Int, state: State) -> Bool {
   @producers == earlier.producers and every consumer, merge in earlier.merges {
     every input, was in merge.inputs {
       now = @merges[consumer].inputs[input]
-      if @producers[consumer][input] == node and was.state is :open {
-        now.has_ended(was)
+      if @producers[consumer][input] == node and was.state == state {
+        now.has_ended(was, @may_end[node])
       } else {
         identical(now, was)
       }
@@ -146,7 +151,8 @@ pub fn Relay.new(plan: Plan) -> Relay {
   }
 
   merges = List.filled_by(plan.nodes.size, node => Merge.new(plan.nodes[node].rule, bounds[node]))
-  Relay { merges, outputs, producers, places, spill_limit: plan.spill_limit }
+  may_end = List.filled(plan.nodes.size, plan.on_failure is :carry_on)
+  Relay { merges, outputs, producers, places, spill_limit: plan.spill_limit, may_end }
 }
 
 pub fn Relay.at(self, place: Place) -> read Channel { @merges[place.consumer].inputs[place.input] }
@@ -269,22 +275,38 @@ pub fn Relay.push_output(edit self, node: Size, bytes: [u8]) {
   }
 }
 
+// Records that the node's output has closed.
 pub fn Relay.end_output(edit self, node: Size) {
-  claim @has_ended(old self, node)
+  claim @has_ended(old self, node, :open)
+
+  @end_edges(node, :open)
+}
+
+// Lets the node's edges end, now if its output has closed, or else when it does.
+pub fn Relay.mark_succeeded(edit self, node: Size) {
+  claim @has_ended(old self, node, :pending)
+
+  @may_end[node] = true
+  @end_edges(node, :pending)
+}
+
+fn Relay.end_edges(edit self, node: Size, state: State) {
+  require state is :open | :pending
+  claim @has_ended(old self, node, state)
 
   for at, place in @outputs[node] {
     invariant every consumer, merge in old @merges {
       every input, was in merge.inputs {
         now = @merges[consumer].inputs[input]
-        if @outputs[node][..at].has(Place { consumer, input }) and was.state is :open {
-          now.has_ended(was)
+        if @outputs[node][..at].has(Place { consumer, input }) and was.state == state {
+          now.has_ended(was, @may_end[node])
         } else {
           identical(now, was)
         }
       }
     }
 
-    if @at(place).state is :open { @merges[place.consumer].end(place.input) }
+    if @at(place).state == state { @merges[place.consumer].end(place.input, @may_end[node]) }
   }
 }
 

@@ -58,6 +58,17 @@ test "output is wanted until it ends, or every consumer has exited" {
   expect not relay.wants_output(0) and relay.channel(0).state is :cut
 }
 
+test "under a stop rule, an edge ends once its output has closed and its producer has succeeded" {
+  rule = each("stop-downstream", "stop-all")
+  var relay = Relay.new(graph_file.parse("on-failure {rule}\nnode a: x\nnode b: x\nedge a -> b"))
+  closes_first = each(true, false)
+  if closes_first { relay.end_output(0) } else { relay.mark_succeeded(0) }
+  expect not relay.merges[1].is_done()
+
+  if closes_first { relay.mark_succeeded(0) } else { relay.end_output(0) }
+  expect relay.merges[1].is_done()
+}
+
 test "the edges share the spill limit, and the first that doesn't fit is named" {
   // Eight bytes leave six over on one edge, and three on the other.
   (limit, edge) = each((0, 0), (5, 0), (6, 1), (8, 1))

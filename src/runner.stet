@@ -194,7 +194,7 @@ fn Run.read_from(edit self, node: Size, is_stuck: Bool) {
     every Commands.read(_, into, _) returned outcome {
       match outcome {
         :ok => @relay.has_gained(old @relay, node, into)
-        :ended => @relay.has_ended(old @relay, node)
+        :ended => @relay.has_ended(old @relay, node, :open)
       }
     }
   }
@@ -285,7 +285,7 @@ fn Run.collect_endings(edit self, plan: Plan) -> List<Size> {
 
     judged = verdict.judge(ending.exit, plan.nodes[node].allowed_codes, @was_cut_off[node])
     @verdicts[node] = judged
-    if not judged.is_success() { failed.push(node) }
+    if judged.is_success() { @relay.mark_succeeded(node) } else { failed.push(node) }
   }
 
   failed

@@ -25,25 +25,23 @@ orphan exec 3<&0; (setsid $load <&3 &); sleep 60
 END
 
 names=
-{
-  echo 'node rows: seq 1000; sleep 60'
-  while read -r launcher command; do
-    for manner in obeys ignores; do
-      name=$launcher-$manner
-      names="$names $name"
-      echo "node $name: load='sh loader $name $manner'; $command"
-      echo "edge rows -> $name"
-    done
-  done < launchers
-} > loaders
+while read -r launcher command; do
+  for manner in obeys ignores; do
+    name=$launcher-$manner
+    names="$names $name"
+    echo "node $name: load='sh loader $name $manner'; $command"
+    echo "edge rows -> $name"
+  done
+done < launchers > loaders
 
+rows='seq 1000; sleep 60'
 await_loaders="for name in $names; do until [ -s \$name.pid ]; do sleep 0.1; done; done"
 
 # Adds the lines on standard input to the graph, and expects the run to stop with this exit code.
 # A second argument names the folder for spills, which is otherwise missing.
 check_stop() {
   rm -f ./*.pid
-  cat loaders - > job
+  { echo "node rows: $rows"; cat loaders -; } > job
   code=0
   TMPDIR="${2:-$PWD/missing}" timeout 60 sh -c 'RUNNER=$$ exec "$PROGRAM" job' 2> err || code=$?
   [ "$code" = "$1" ] || fail "expected exit code $1, but got $code"
@@ -84,3 +82,11 @@ $diamond
 spill 1M
 END
 grep -q 'needs more than the spill limit' err || fail "the run stopped for another reason"
+
+# Here the rows' producer closes its output and fails, under each stop rule.
+rows="seq 1000; exec >&-; $await_loaders; exit 4"
+for rule in stop-downstream stop-all; do
+  check_stop 1 <<END
+on-failure $rule
+END
+done

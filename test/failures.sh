@@ -163,3 +163,78 @@ merge total concat
 END
 expect_line 'node stubborn: stopped because bad failed'
 expect_line 'node total: stopped by the runner'
+
+# No input ends before a failure is known, even that of a command whose producer then exits 0.
+run 1 100000 <<'END'
+on-failure stop-downstream
+node src: seq 100000
+node bad: head -n 3; sleep 0.5; exit 4
+node copy: trap 'exit 0' TERM; cat
+node save: wc -l
+node other: sleep 1; wc -l
+edge src -> bad
+edge bad -> copy
+edge copy -> save
+edge src -> other
+END
+expect_line 'node copy: stopped because bad failed'
+expect_line 'node save: stopped because bad failed'
+
+# Bytes flow after an output has closed, but a concat doesn't go on.
+run 1 "$(seq 3)" <<'END'
+node early: seq 3; exec >&-; sleep 1; exit 4
+node later: echo later
+node save: cat && echo saved
+edge early -> save
+edge later -> save
+merge save concat
+on-failure stop-downstream
+END
+expect_line 'node save: stopped because early failed'
+expect_line 'edge early -> save: 6 bytes, cut'
+expect_line 'edge later -> save: 0 bytes, cut'
+
+# Waiting for a command's exit may take a spill.
+run 0 100001 <<'END'
+on-failure stop-all
+node src: seq 100000
+node check: echo header; exec >&-; cat > /dev/null
+node total: wc -l
+edge src -> check
+edge check -> total
+edge src -> total
+merge total concat
+END
+expect_line 'edge src -> total: 588895 bytes, [0-9]+ spilled to disk'
+
+# A command that has succeeded may have left its output open.
+run 0 2 <<'END'
+on-failure stop-all
+node src: echo now; (sleep 0.5; echo later) &
+node count: wc -l
+edge src -> count
+END
+
+# A truncated archive, or a typo in a filter, leaves yesterday's totals alone.
+seq 100000 | gzip > whole.gz
+head -c 100000 whole.gz > truncated.gz
+nightly() {
+  echo yesterday > totals
+  run "$1" '' <<END
+on-failure stop-downstream
+allow find 1
+node unzip: gzip -dc $2
+node find: $3
+node save: wc -l > totals.new && mv totals.new totals
+edge unzip -> find
+edge find -> save
+END
+  [ "$(cat totals)" = "$4" ] || fail "expected the totals '$4', but got '$(cat totals)'"
+}
+
+nightly 0 whole.gz 'grep 7$' 10000
+nightly 0 whole.gz 'grep x' 0
+nightly 1 truncated.gz 'grep 7$' yesterday
+expect_line 'node save: stopped because unzip failed'
+nightly 1 whole.gz 'gerp 7$' yesterday
+expect_line 'node save: stopped because find failed'
