@@ -23,6 +23,7 @@ pub data Process {
   pipe_size: Size,
   slowness: Size,
   crash: Crash? = none,
+  grace: Size = 0,  // How many more turns it gets once it's stopped.
   steps: Size = 0,
   input: List<u8> = [],
   output: List<u8> = [],
@@ -34,6 +35,10 @@ pub data Process {
   has_printed_text: Bool = false,
   has_ended_output: Bool = false,
   exit: Exit? = none,
+
+  // Whether the runner has begun to stop it, and the failure that calls for that, if one does.
+  is_stopped: Bool = false,
+  stop_cause: Size? = none,
 
   // Whether the runner has closed its end of each pipe.
   is_input_closed: Bool = false,
@@ -53,7 +58,10 @@ pub shared type FakeCommands {
   pub plan: Plan,
   pub processes: List<Process>,
   pub rng: random.Rng,
-  pub is_stopping: Bool = false,
+  pub is_stopping: Bool = false,  // Whether the runner has made a stop that no failure calls for.
+
+  // The failures that the runner has been told of since it last asked and found no more endings.
+  pub new_failures: List<Size> = [],
 
   // The pipes that the runner is waiting for, from a wait until its next call.
   pub awaited: List<Pipe>? = none,
@@ -70,6 +78,16 @@ pub fn writer_of(byte: u8) -> Int { Int(byte) / 32 - 1 }
 // Does one read or write of at most `amount` bytes, or exits. Returns false if it's blocked.
 fn Process.step(edit self, node: Size, is_sink: Bool, amount: Size) -> Bool {
   if not @is_started or @exit is not none { return false }
+  if @is_stopped {
+    @grace -= 1
+    if @grace == 0 { @exit = :stopped } else { _ = @act(node, is_sink, amount) }
+    return true
+  }
+
+  @act(node, is_sink, amount)
+}
+
+fn Process.act(edit self, node: Size, is_sink: Bool, amount: Size) -> Bool {
   if @crash is some(crash) and crash.steps == @steps {
     @exit = crash.exit
     return true
@@ -144,6 +162,34 @@ fn Process.is_output_over(self) -> Bool { @has_ended_output or @exit is not none
 
 fn Process.has_unreported_exit(self) -> Bool { @exit is not none and not @is_known_exited }
 
+// Whether the runner has been told of its exit, or has begun to stop it.
+pub fn Process.is_gone(self) -> Bool { @is_known_exited or @is_stopped }
+
+pub fn Process.has_succeeded(self, node: plan.Node) -> Bool {
+  if @stop_cause is not none { return false }
+  @exit is some(:exited(0))
+    or node.allowed_codes.any(code => @exit == :exited(code))
+    or (@was_cut_off and @exit is some(:killed(13) | :exited(141)))
+}
+
+// Marks the commands that this failure has to stop, by going over the edges again and again.
+fn FakeCommands.blame(edit self, failed: Size) {
+  for _ in 0..@processes.size {
+    for node in 0..@processes.size {
+      if @processes[node].is_gone() or @processes[node].stop_cause is not none { continue }
+      is_reached = match @plan.on_failure {
+        :carry_on => false
+        :stop_all => true
+        :stop_downstream => @plan.edges.any(edge => {
+          edge.to == node and (edge.from == failed or @processes[edge.from].stop_cause == failed)
+        })
+      }
+
+      if is_reached { @processes[node].stop_cause = failed }
+    }
+  }
+}
+
 fn FakeCommands.step(edit self, node: Size) -> Bool {
   is_sink = not @plan.edges.any(edge => edge.from == node)
   amount = 1 + @rng.below(8)
@@ -208,6 +254,7 @@ pub FakeCommands is Commands {
     @awaited = none
     edit process = @processes[node]
     if process.is_input_closed { panic("a closed input was written") }
+    if process.is_stopped { panic("a stopped command was sent more") }
     taken = bytes.first_items(process.pipe_size - process.input.size)
     process.input.extend(taken)
     process.received.extend(taken)
@@ -215,6 +262,10 @@ pub FakeCommands is Commands {
   }
 
   fn close(edit self, pipe: Pipe) {
+    if pipe is :output(owner) | :input(owner) and @processes[owner].is_stopped {
+      panic("a stopped command's pipe was closed")
+    }
+
     match pipe {
       :output(node) => {
         edit process = @processes[node]
@@ -226,16 +277,27 @@ pub FakeCommands is Commands {
   }
 
   fn stop(edit self, node: Size) {
-    @is_stopping = true
-    if @processes[node].exit is none { @processes[node].exit = :stopped }
+    edit process = @processes[node]
+    if process.is_stopped { panic("a command was stopped twice") }
+    process.is_stopped = true
+    if process.stop_cause is none { @is_stopping = true }
+    if process.exit is none and process.grace == 0 { process.exit = :stopped }
   }
 
   fn next_ending(edit self) -> Ending? {
     @awaited = none
-    node = try @processes.find_where(process => process.has_unreported_exit())
+    node = @processes.find_where(process => process.has_unreported_exit()) else {
+      for failed in replace(edit @new_failures, []) { @blame(failed) }
+      return none
+    }
+
     edit process = @processes[node]
     process.is_known_exited = true
     process.is_input_closed = true
+    if not process.is_stopped and not process.has_succeeded(@plan.nodes[node]) {
+      @new_failures.push(node)
+    }
+
     Ending { node, exit: try process.exit, unread: process.input.size }
   }
 }

@@ -6,7 +6,7 @@ import system { FakeDisk, FakeEnv }
 import tasks
 import ./fake_commands { Crash, FakeCommands, Process, Program, writer_of }
 import ./graph_file
-import ./plan { Edge, MergeRule, Node }
+import ./plan { Edge, FailureRule, MergeRule, Node }
 import ./report
 import ./traffic { Traffic }
 
@@ -27,7 +27,12 @@ type Shape = tree | short_lines | anything
 // Filters read before they write, keep their pipes open, and succeed. Unruly commands may not.
 type Cast = filters | unruly
 
-fn random_plan(edit rng: random.Rng, shape: Shape, spill_limit: Size) -> Plan {
+fn random_plan(
+  edit rng: random.Rng,
+  shape: Shape,
+  spill_limit: Size,
+  on_failure: FailureRule,
+) -> Plan {
   node_count = 2 + rng.below(5)
   var edges = List<Edge>()
   for to in 1..node_count {
@@ -49,10 +54,11 @@ fn random_plan(edit rng: random.Rng, shape: Shape, spill_limit: Size) -> Plan {
   var nodes = List<Node>()
   for node in 0..node_count {
     rule: MergeRule = if shape is :short_lines or rng.below(2) == 0 { :lines } else { :concat }
-    nodes.push(Node { name: "{node}", command: "", rule })
+    allowed_codes: List<plan.AllowedCode> = if node % 3 == 2 { [1, 9] } else { [] }
+    nodes.push(Node { name: "{node}", command: "", rule, allowed_codes })
   }
 
-  Plan.new(nodes, edges, spill_limit)
+  Plan.new(nodes, edges, spill_limit, on_failure)
 }
 
 // No line is empty, since nothing would show whose it was. merge.tests has those.
@@ -106,18 +112,29 @@ fn random_process(edit rng: random.Rng, shape: Shape, cast: Cast, is_source: Boo
 }
 
 // No random run comes near the default limit here.
-fn set_up(seed: u32, shape: Shape, cast: Cast, spill_limit: Size = 1 << 20) -> Plan {
+fn set_up(
+  seed: u32,
+  shape: Shape,
+  cast: Cast,
+  on_failure: FailureRule,
+  spill_limit: Size = 1 << 20,
+) -> Plan {
   var rng = random.new(seed), processes = List<Process>()
-  plan = random_plan(edit rng, shape, spill_limit)
+  plan = random_plan(edit rng, shape, spill_limit, on_failure)
   for node in 0..plan.nodes.size {
     is_source = not plan.edges.any(edge => edge.to == node)
     processes.push(random_process(edit rng, shape, cast, is_source))
+  }
+
+  if on_failure is not :carry_on {
+    for edit process in processes { process.grace = rng.below(2) * rng.below(30) }
   }
 
   Commands.plan = plan
   Commands.processes = processes
   Commands.rng = rng
   Commands.is_stopping = false
+  Commands.new_failures = []
   plan
 }
 
@@ -156,6 +173,7 @@ fn holds_only_behind_full_buffers() -> Bool {
   now = traffic()
   now.plan.edges.all(edge => {
     now.processes[edge.from].is_output_closed
+      or now.processes[edge.from].is_stopped
       or awaited.has(:output(edge.from))
       or now.plan.edges.any(other => other.from == edge.from and now.is_full(other))
   })
@@ -170,24 +188,47 @@ fn feeds_whoever_it_can() -> Bool {
 }
 
 // An input is finished once it has been sent everything, and an output once it has ended or all of
-// its consumers have exited. Each is closed before the next wait, and never sooner.
+// its consumers are gone. Each is closed before the next wait, and never sooner. The fake refuses
+// to close a stopped command's pipes at all.
 fn closes_just_finished_pipes() -> Bool {
   now = traffic()
   is_waiting = Commands.awaited is not none and not Commands.is_stopping
   now.plan.edges.all(edge => {
     (producer, consumer) = (now.processes[edge.from], now.processes[edge.to])
     is_output_finished = producer.is_known_ended
-      or now.plan.edges.all(out => out.from != edge.from or now.processes[out.to].is_known_exited)
+      or now.plan.edges.all(out => out.from != edge.from or now.processes[out.to].is_gone())
     is_input_finished = consumer.is_known_exited
       or (now.plan.edges.all(into => into.to != edge.to or now.is_finished(into))
         and not now.can_feed(edge.to))
-    is_closed_on_time(producer.is_output_closed, is_output_finished, is_waiting)
-      and is_closed_on_time(consumer.is_input_closed, is_input_finished, is_waiting)
+    is_closed_on_time(
+      producer.is_output_closed,
+      is_output_finished,
+      is_waiting and not producer.is_stopped,
+    )
+      and is_closed_on_time(
+        consumer.is_input_closed,
+        is_input_finished,
+        is_waiting and not consumer.is_stopped,
+      )
   })
 }
 
 fn is_closed_on_time(is_closed: Bool, is_finished: Bool, is_waiting: Bool) -> Bool {
   if is_closed { is_finished } else { not (is_finished and is_waiting) }
+}
+
+// Each stop that a failure calls for has begun by the next wait.
+fn stops_on_time() -> Bool {
+  if Commands.awaited is none { return true }
+  Commands.processes.all(process => process.is_stopped or process.stop_cause is none)
+}
+
+fn ends_inputs_only_after_success() -> Bool {
+  now = traffic()
+  now.plan.on_failure is :carry_on or now.plan.edges.all(edge => {
+    consumer = now.processes[edge.to]
+    not consumer.is_input_closed or consumer.is_known_exited or now.has_succeeded(edge.from)
+  })
 }
 
 fn follows_merge_rule(node: Size) -> Bool {
@@ -216,8 +257,14 @@ fn watch_pipes<E>(work: fn() fails E) {
   }))
 }
 
+fn watch_failures<E>(work: fn() fails E) {
+  always(stops_on_time, () => always(ends_inputs_only_after_success, work))
+}
+
 fn watch<E>(shape: Shape, work: fn() fails E) {
-  watch_bytes(() => watch_pipes(() => always(() => is_within_bounds(shape), work)))
+  watch_failures(() => watch_bytes(() => watch_pipes(() => {
+    always(() => is_within_bounds(shape), work)
+  })))
 }
 
 fn expect_honest_edges(plan: Plan, run: Run) {
@@ -233,13 +280,20 @@ fn expect_honest_edges(plan: Plan, run: Run) {
   }
 }
 
-fn has_succeeded(process: Process) -> Bool {
-  process.exit is some(:exited(0))
-    or (process.was_cut_off and process.exit is some(:killed(13) | :exited(141)))
+// Just the commands that a failure stopped say so, and each names the first that reached it.
+fn expect_honest_stops(plan: Plan, run: Run) {
+  lines = report.text(plan, run).lines().map(line => "{line}")
+  for node, process in Commands.processes {
+    if process.stop_cause is some(failed) {
+      expect lines[node] == "node {node}: stopped because {failed} failed"
+    } else {
+      expect not lines[node].contains("because")
+    }
+  }
 }
 
-fn check_run(seed: u32, shape: Shape, cast: Cast) {
-  plan = set_up(seed, shape, cast)
+fn check_run(seed: u32, shape: Shape, cast: Cast, on_failure: FailureRule = :carry_on) {
+  plan = set_up(seed, shape, cast, on_failure)
   var run = Run.new(plan)
   watch(shape, () => run.execute(plan))
   expect_finished(plan, run)
@@ -248,13 +302,21 @@ fn check_run(seed: u32, shape: Shape, cast: Cast) {
 fn expect_finished(plan: Plan, run: Run) {
   expect run.exits == Commands.processes.map(process => process.exit)
   expect run.exits.all(exit => exit is not none)
-  expect not Commands.is_stopping  // A command that fails doesn't stop the others.
-  expect report.is_success(run) == Commands.processes.all(process => has_succeeded(process))
+  expect not Commands.is_stopping  // Nothing is stopped unless the plan's rule calls for it.
+  now = traffic()
+  expect report.is_success(run) == every node in 0..plan.nodes.size { now.has_succeeded(node) }
+  for node, process in now.processes {
+    if process.is_stopped and plan.on_failure is not :stop_all {
+      expect plan.on_failure is :stop_downstream and now.is_fed_by_failure(node)
+    }
+  }
+
   expect_honest_edges(plan, run)
+  expect_honest_stops(plan, run)
 }
 
 test "every rule holds at every step of a run" (seed: u32, shape: Shape, cast: Cast) {
-  check_run(seed, shape, cast)
+  check_run(seed, shape, cast, each(FailureRule.all))
 }
 
 // Generated seeds lean toward a few small numbers, and the knottiest graphs are rare.
@@ -266,6 +328,27 @@ test "a thousand different graphs all run to their end" {
 test "so do a thousand whose commands write first, close a pipe early or fail" {
   set_time_limit(120s)
   for seed in 1000..2000 { check_run(u32(seed), :anything, :unruly) }
+}
+
+// Returns how many of the runs had a command stopped.
+fn check_stop_rule(on_failure: FailureRule, first_seed: u32) -> Int {
+  var stopped = 0
+  for seed in first_seed..first_seed + 600 {
+    check_run(seed, :anything, :unruly, on_failure)
+    if Commands.processes.any(process => process.is_stopped) { stopped += 1 }
+  }
+
+  stopped
+}
+
+test "so do graphs where a failure stops what's downstream" {
+  set_time_limit(120s)
+  expect 50 < check_stop_rule(:stop_downstream, first_seed: 3000) < 550
+}
+
+test "so do graphs where a failure stops everything" {
+  set_time_limit(120s)
+  expect 50 < check_stop_rule(:stop_all, first_seed: 4000) < 550
 }
 
 test "if a start or the disk fails, no consumer takes part of its input for the whole" {
@@ -303,11 +386,12 @@ test "if a start or the disk fails, no consumer takes part of its input for the 
 fn expect_clean_stop(plan: Plan, run: Run) {
   expect Commands.processes.all(process => process.is_started == process.is_known_exited)
   expect_honest_edges(plan, run)
+  expect_honest_stops(plan, run)
 }
 
 // Returns how many bytes the run spills in all, if it's allowed to.
 fn total_spilled(seed: u32, cast: Cast) -> Int {
-  plan = set_up(seed, :anything, cast)
+  plan = set_up(seed, :anything, cast, :carry_on)
   var run = Run.new(plan)
   run.execute(plan)
   run.relay.merges.sum(merge => merge.inputs.sum(channel => channel.spilled))
@@ -315,8 +399,8 @@ fn total_spilled(seed: u32, cast: Cast) -> Int {
 
 // Runs with an ample limit, on a disk of this size. Returns the commands as they were left if the
 // disk filled, or none if it never did.
-fn fill_disk(seed: u32, cast: Cast, size: Size) -> List<Process>? {
-  plan = set_up(seed, :anything, cast)
+fn fill_disk(seed: u32, cast: Cast, on_failure: FailureRule, size: Size) -> List<Process>? {
+  plan = set_up(seed, :anything, cast, on_failure)
   var run = Run.new(plan)
   with Fs, Disk, FileInfo, FileControl = disk_with_temp_folder(size) {
     run.execute(plan) catch _ { return Commands.processes }
@@ -327,9 +411,14 @@ fn fill_disk(seed: u32, cast: Cast, size: Size) -> List<Process>? {
 
 // Returns whether the run finished. Its disk is no larger than its limit, so a write that passed
 // the limit would fail with another message.
-fn check_limited_run(seed: u32, cast: Cast, limit: Size) -> Bool {
-  when_disk_fills = fill_disk(seed, cast, limit)
-  plan = set_up(seed, :anything, cast, limit)
+fn check_limited_run(
+  seed: u32,
+  cast: Cast,
+  limit: Size,
+  on_failure: FailureRule = :carry_on,
+) -> Bool {
+  when_disk_fills = fill_disk(seed, cast, on_failure, limit)
+  plan = set_up(seed, :anything, cast, on_failure, limit)
   var run = Run.new(plan)
   with Fs, Disk, FileInfo, FileControl = disk_with_temp_folder(limit) {
     watch(:anything, () => always(gives_disk_space_back, () => run.execute(plan))) catch failure {
@@ -364,7 +453,7 @@ test "a run keeps to its spill limit, and gives up just where a disk of that siz
 }
 
 test "so does a run with any limit" (seed: u32, cast: Cast, limit: u8) {
-  _ = check_limited_run(seed, cast, limit)
+  _ = check_limited_run(seed, cast, limit, each(FailureRule.all))
 }
 
 // Each start and wait takes 10 ms, so a cancel can come in the middle of one. As with the real
@@ -386,9 +475,10 @@ Unhurried is Commands {
 
 test "an interruption at any moment stops every command, and ends no input early" {
   set_time_limit(120s)
+  on_failure = each(FailureRule.all)
   var interrupted = 0
   for seed in 0..300 {
-    plan = set_up(u32(seed), :anything, :unruly)
+    plan = set_up(u32(seed), :anything, :unruly, on_failure)
     deadline = Duration.from_ms(10 * (seed % 50) + 5)
     var run = Run.new(plan)
     watch(:anything, () => {
@@ -408,7 +498,7 @@ test "an interruption at any moment stops every command, and ends no input early
 }
 
 test "a failure at any moment of a random run is as clean" (seed: u32, cast: Cast) {
-  plan = set_up(seed, :anything, cast)
+  plan = set_up(seed, :anything, cast, each(FailureRule.all))
   var run = Run.new(plan)
   watch(:anything, () => simulate(only: [:error], () => {
     run.execute(plan) catch failure { expect failure is not :interrupted }
@@ -430,8 +520,12 @@ Overloaded is Commands {
   }
 }
 
-test "every rule holds however often progress is logged" (seed: u32, cast: Cast) {
-  plan = set_up(seed, :anything, cast)
+test "every rule holds however often progress is logged" (
+  seed: u32,
+  cast: Cast,
+  on_failure: FailureRule,
+) {
+  plan = set_up(seed, :anything, cast, on_failure)
   var run = Run.new(plan, log_every: each(1ms, 15ms, 1s))
   watch(:anything, () => {
     // A run that's getting nowhere fails as interrupted.

@@ -15,7 +15,7 @@ pub fn Traffic.share_of(self, edge: Edge, stream: [u8]) -> List<u8> {
   }
 
   producer = @processes[edge.from]
-  may_add_newline = producer.is_known_ended and @plan.nodes[edge.to].rule is :lines
+  may_add_newline = @has_ended(edge) and @plan.nodes[edge.to].rule is :lines
   if may_add_newline and share.size == producer.produced.size + 1 and share.last() == '\n' {
     _ = share.pop()
   }
@@ -29,13 +29,29 @@ pub fn Traffic.arrived(self, edge: Edge) -> List<u8> {
 
 // The bytes that the runner has read for a consumer that's still running, and not passed on.
 pub fn Traffic.in_transit(self, edge: Edge) -> [u8] {
-  if @processes[edge.to].is_known_exited { return [] }
+  if @processes[edge.to].is_gone() { return [] }
   @processes[edge.from].produced[@arrived(edge).size..]
 }
 
 pub fn Traffic.is_full(self, edge: Edge) -> Bool { @in_transit(edge).size >= edge.bound }
 
-fn Traffic.has_ended(self, edge: Edge) -> Bool { @processes[edge.from].is_known_ended }
+// Whether the runner has been told of an exit that counts as the node's success.
+pub fn Traffic.has_succeeded(self, node: Size) -> Bool {
+  @processes[node].is_known_exited and @processes[node].has_succeeded(@plan.nodes[node])
+}
+
+fn Traffic.has_ended(self, edge: Edge) -> Bool {
+  @processes[edge.from].is_known_ended
+    and (@plan.on_failure is :carry_on or @has_succeeded(edge.from))
+}
+
+// Whether a command that failed by itself feeds the node, directly or through others.
+pub fn Traffic.is_fed_by_failure(self, node: Size) -> Bool {
+  @plan.edges.any(edge => {
+    has_failed = not @has_succeeded(edge.from) and not @processes[edge.from].is_stopped
+    edge.to == node and (has_failed or @is_fed_by_failure(edge.from))
+  })
+}
 
 pub fn Traffic.is_finished(self, edge: Edge) -> Bool {
   @has_ended(edge) and @in_transit(edge).is_empty()
@@ -49,7 +65,7 @@ fn Traffic.is_mid_line(self, node: Size) -> Bool {
 
 // The edges that the node's merge rule allows its next byte to come from.
 fn Traffic.next_inputs(self, node: Size) -> List<Edge> {
-  if @processes[node].is_known_exited { return [] }
+  if @processes[node].is_gone() { return [] }
   inputs = @plan.edges.filter(edge => edge.to == node)
   if @is_mid_line(node) and @processes[node].received.last() is some(byte) {
     return inputs.filter(edge => edge.from == writer_of(byte))
@@ -70,10 +86,13 @@ pub fn Traffic.can_feed(self, node: Size) -> Bool {
   })
 }
 
-// A node waits for the consumers of its full edges. If it can't be fed, it also waits for the
-// producers that could change that.
+// Until its output closes, a node waits for the consumers of its full edges. If it can't be fed, it
+// also waits for the producers that could change that.
 fn Traffic.awaited_by(self, node: Size) -> List<Size> {
-  holders = @plan.edges.filter(edge => edge.from == node and @is_full(edge)).map(edge => edge.to)
+  may_write = not @processes[node].is_known_ended
+  holders = @plan.edges
+    .filter(edge => edge.from == node and may_write and @is_full(edge))
+    .map(edge => edge.to)
   if @can_feed(node) { holders } else { holders + @next_inputs(node).map(edge => edge.from) }
 }
 
