@@ -26,6 +26,7 @@ pub type Relay {
   // The temporary files together are never larger than the limit.
   claim total_disk_used(@merges) <= @spill_limit
   claim @outputs.size == @merges.size and @producers.size == @merges.size
+  claim @may_end.size == @merges.size
   claim every node, merge in @merges { @producers[node].size == merge.inputs.size }
   // A node's outputs are just the inputs that it's the producer of, and each is there once.
   claim every node, places in @outputs {
@@ -37,6 +38,16 @@ pub type Relay {
     every input, node in nodes {
       node < @outputs.size and @outputs[node].has(Place { consumer, input })
     }
+  }
+  // No edge ends before its producer may.
+  claim every consumer, merge in @merges {
+    every input, channel in merge.inputs {
+      channel.state is not :ended or @may_end[@producers[consumer][input]]
+    }
+  }
+  claim every method except [mark_succeeded] { @may_end == old @may_end }
+  claim every method except [mark_exited] {
+    every node, merge in @merges { merge.is_closed == (old @merges)[node].is_closed }
   }
   claim every method { @producers == old @producers and @places == old @places }
   claim every method { @spill_limit == old @spill_limit }
@@ -104,6 +115,7 @@ pub spec fn Relay.has_ended(self, earlier: Relay, node: Int, state: State) -> Bo
 
 pub fn Relay.new(plan: Plan) -> Relay {
   claim result.spill_limit == plan.spill_limit
+  claim every may_end in result.may_end { may_end == (plan.on_failure is :carry_on) }
 
   // Each node has its merge rule, and an input for each edge that leads to it.
   claim result.merges.size == plan.nodes.size and result.places.size == plan.edges.size
@@ -285,6 +297,7 @@ pub fn Relay.end_output(edit self, node: Size) {
 // Lets the node's edges end, now if its output has closed, or else when it does.
 pub fn Relay.mark_succeeded(edit self, node: Size) {
   claim @has_ended(old self, node, :pending)
+  claim @may_end == (old @may_end).with_item_at(node, true)
 
   @may_end[node] = true
   @end_edges(node, :pending)

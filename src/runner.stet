@@ -3,7 +3,7 @@ import io
 import tasks
 import ./commands { Commands, Exit, Pipe }
 import ./deadlock
-import ./plan { Plan }
+import ./plan { FailureRule, Plan }
 import ./progress { Interval, Progress }
 import ./relay { OverLimit, Relay }
 import ./spill { Spill }
@@ -28,19 +28,46 @@ pub type Run {
   // had exited.
   was_cut_off: List<Bool>,
 
+  on_failure: FailureRule,
   progress: Progress?,
   started: Size = 0,
   running: Size = 0,
   open_pipes: List<Pipe> = [],
   chunk: List<u8> = [],  // The latest read. It's kept to reuse its memory.
 }
+  // Under a stop rule, a command's output may only end once it has succeeded.
+  claim @verdicts.size == @relay.may_end.size
+  claim every node, may_end in @relay.may_end {
+    not may_end or @on_failure is :carry_on or @has_succeeded(node)
+  }
+  // The runner has no more to do with the input of a command that has exited or is stopped.
+  claim every pipe in @open_pipes {
+    if pipe is :input(node) {
+      node < @started and @relay.merges.get(node) is some(merge) and not merge.is_closed
+    }
+  }
+  claim every method { @on_failure == old @on_failure }
+
+spec fn Run.has_succeeded(self, node: Int) -> Bool {
+  @verdicts.get(node) is some(some(known)) and known.is_success()
+}
+
+spec fn Run.is_stopped_by(self, node: Int, failed: Int) -> Bool {
+  @verdicts.get(node) is some(some(:stopped_by(cause)))
+    and cause == failed
+    and @relay.merges.get(node) is some(merge)
+    and merge.is_closed
+}
 
 pub fn Run.new(plan: Plan, log_every: Interval? = none) -> Run {
+  claim result.on_failure == plan.on_failure
+
   var run = Run {
     relay: Relay.new(plan),
     exits: List.filled(plan.nodes.size, none),
     verdicts: List.filled(plan.nodes.size, none),
     was_cut_off: List.filled(plan.nodes.size, false),
+    on_failure: plan.on_failure,
     progress: log_every.map(interval => Progress.new(plan, interval)),
   }
 
@@ -59,6 +86,8 @@ pub fn Run.execute(edit self, plan: Plan) {
   claim never uses Relay.mark_exited except [Run.collect_endings, Run.stop, Run.stop_for]
   claim never uses Commands.close except [Run.read_from, Run.close_finished_pipes]
   claim never uses Run.read_from except [Run.step]
+  claim never uses Relay.mark_succeeded except [Run.collect_endings]
+  claim never uses Commands.stop except [Run.stop, Run.stop_for]
 
   @run_to_end(plan) catch failure {
     tasks.uncanceled(forever, () => @stop(plan))
@@ -98,6 +127,8 @@ fn Run.stop(edit self, plan: Plan) {
 }
 
 fn Run.start(edit self, position: Size, node: plan.Node) {
+  require position == @started and not @relay.merges[position].is_closed
+
   if tasks.is_canceled() { fail Failure.interrupted }
   has_input = not @relay.merges[position].inputs.is_empty()
   has_output = not @relay.outputs[position].is_empty()
@@ -136,7 +167,7 @@ fn Run.step(edit self, plan: Plan) {
   }
 
   // Every ending is taken in first, since a command that has already succeeded isn't stopped.
-  for failed in @collect_endings(plan) { @stop_for(plan, failed) }
+  for failed in @collect_endings(plan) { @stop_for(failed) }
   @close_finished_pipes()
   if edit @progress is some(progress) and (progress.time_left() <= 0s or @running == 0) {
     progress.log(@relay)
@@ -274,6 +305,15 @@ fn Run.collect_endings(edit self, plan: Plan) -> List<Size> {
       and ending.unread == unread
   }
 
+  // A command only succeeds by its own exit, and never once a failure has stopped it.
+  claim before verdict.judge(exit, allowed_codes, _) {
+    last Commands.next_ending returned some(ending)
+      and exit == ending.exit
+      and allowed_codes == plan.nodes[ending.node].allowed_codes
+  }
+
+  claim every node, known in old @verdicts { known is none or @verdicts.get(node) == some(known) }
+
   var failed = List<Size>()
   while Commands.next_ending() is some(ending) {
     node = ending.node
@@ -281,7 +321,7 @@ fn Run.collect_endings(edit self, plan: Plan) -> List<Size> {
     @running -= 1
     @relay.mark_exited(node, ending.unread)
     @open_pipes.retain(pipe => pipe != :input(node))
-    if @verdicts[node] is some(:stopped_by(_)) { continue }
+    if @verdicts[node] is not none { continue }  // It was stopped, so its exit counts for nothing.
 
     judged = verdict.judge(ending.exit, plan.nodes[node].allowed_codes, @was_cut_off[node])
     @verdicts[node] = judged
@@ -292,9 +332,25 @@ fn Run.collect_endings(edit self, plan: Plan) -> List<Size> {
 }
 
 // Stops the commands that the plan's rule says to, now that this one has failed.
-fn Run.stop_for(edit self, plan: Plan, failed: Size) {
+fn Run.stop_for(edit self, failed: Size) {
+  // Just those are stopped, and none of them is left with an edge in that could take more bytes.
+  claim before Commands.stop(node) { last stops.caused_by returned nodes and nodes.has(node) }
+  claim after stops.caused_by returned nodes {
+    every node in nodes { Commands.stop(node) called }
+  }
+
+  claim every Commands.stop(node) returned _ { @is_stopped_by(node, failed) }
+
+  claim before stops.caused_by(cause, rule, _, is_running) {
+    cause == failed
+      and rule == old @on_failure
+      and is_running == (old @verdicts).map(known => known is none)
+  }
+
+  claim never uses Commands.close
+
   is_running = @verdicts.map(known => known is none)
-  for node in stops.caused_by(failed, plan.on_failure, @relay, is_running) {
+  for node in stops.caused_by(failed, @on_failure, @relay, is_running) {
     Commands.stop(node)
     @verdicts[node] = :stopped_by(failed)
 
@@ -315,6 +371,13 @@ fn Run.close_finished_pipes(edit self) {
     match pipe {
       :output(node) => not (old @relay).wants_output(node)
       :input(node) => (old @relay).merges[node].is_done()
+    }
+  }
+
+  // Under a stop rule, an input only ends once every command with an edge to it has succeeded.
+  claim before Commands.close(pipe) {
+    if pipe is :input(node) and old @on_failure is not :carry_on {
+      every producer in (old @relay).producers[node] { (old self).has_succeeded(producer) }
     }
   }
 

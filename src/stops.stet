@@ -2,9 +2,34 @@
 import ./plan { FailureRule }
 import ./relay { Relay }
 
+spec fn feeds(relay: Relay, producer: Int, consumer: Int) -> Bool {
+  relay.outputs.get(producer) is some(places) and any place in places { place.consumer == consumer }
+}
+
+// Whether each of these nodes is fed by the failed one, or by one that comes earlier in the list.
+spec fn are_fed_by(failed: Int, relay: Relay, nodes: [Size]) -> Bool {
+  every at, node in nodes {
+    feeds(relay, failed, node) or any earlier in 0..at { feeds(relay, nodes[earlier], node) }
+  }
+}
+
+// Whether these nodes include each running one that the producer has an edge to.
+spec fn cover(producer: Int, relay: Relay, is_running: [Bool], nodes: [Size]) -> Bool {
+  relay.outputs.get(producer) is some(places) and every place in places {
+    is_running.get(place.consumer) == false or nodes.has(place.consumer)
+  }
+}
+
 // `is_running` has a flag for each node, which is clear once it has exited or its stop has begun.
 pub fn caused_by(failed: Size, rule: FailureRule, relay: Relay, is_running: [Bool]) -> List<Size> {
-  require not is_running[failed]
+  claim every node in result { is_running.get(node) == true }
+  claim match rule {
+    :carry_on => result.is_empty()
+    :stop_all => every node in 0..is_running.size { not is_running[node] or result.has(node) }
+    :stop_downstream => are_fed_by(failed, relay, result)
+      and cover(failed, relay, is_running, result)
+      and every node in result { cover(node, relay, is_running, result) }
+  }
 
   match rule {
     :carry_on => []
@@ -23,14 +48,32 @@ pub fn caused_by(failed: Size, rule: FailureRule, relay: Relay, is_running: [Boo
 // A command that isn't running ends a chain. Either it succeeded, or its consumers are stopped on
 // its own account.
 fn running_downstream(failed: Size, relay: Relay, is_running: [Bool]) -> List<Size> {
-  var reached: List<Size> = [failed], next: Size = 0
-  while next < reached.size {
-    for place in relay.outputs[reached[next]] {
+  claim every node in result { is_running.get(node) == true }
+  claim are_fed_by(failed, relay, result) and cover(failed, relay, is_running, result)
+  claim every node in result { cover(node, relay, is_running, result) }
+
+  var reached = List<Size>(), next: Size = 0, producer = failed
+  loop {
+    invariant next <= reached.size
+      and producer == if next == 0 { failed } else { reached[next - 1] }
+    invariant every node in reached { is_running.get(node) == true }
+    invariant are_fed_by(failed, relay, reached)
+    invariant next == 0 or cover(failed, relay, is_running, reached)
+    invariant every at in 0..next - 1 { cover(reached[at], relay, is_running, reached) }
+
+    spec before = reached
+    for done, place in relay.outputs[producer] {
+      invariant before.is_prefix_of(reached)
+      invariant every node in reached { is_running.get(node) == true }
+      invariant are_fed_by(failed, relay, reached)
+      invariant every earlier in relay.outputs[producer][..done] {
+        is_running.get(earlier.consumer) == false or reached.has(earlier.consumer)
+      }
+
       if is_running[place.consumer] { reached.push_unique(place.consumer) }
     }
 
+    producer = reached.get(next) else return reached
     next += 1
   }
-
-  reached[1..]
 }

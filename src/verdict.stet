@@ -18,6 +18,15 @@ pub fn Verdict.is_success(self) -> Bool { self is :succeeded | :allowed | :excus
 
 // `was_cut_off` says whether its output was closed under it, because no consumer was left.
 pub fn judge(exit: Exit, allowed_codes: [AllowedCode], was_cut_off: Bool) -> Verdict {
+  // A signal is never allowed, and a SIGPIPE is only excused once the consumers are gone.
+  claim result.is_success() == match exit {
+    :exited(code) => code == 0
+      or (was_cut_off and code == 141)
+      or any allowed in allowed_codes { allowed == code }
+    :killed(signal) => was_cut_off and signal == 13
+    :stopped | :unknown => false
+  }
+
   match exit {
     :exited(0) => :succeeded
     :exited(code) if allowed_codes.any(allowed => allowed == code) => :allowed
