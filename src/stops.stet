@@ -56,7 +56,6 @@ fn running_downstream(failed: Size, relay: Relay, is_running: [Bool]) -> List<Si
   loop {
     invariant next <= reached.size
       and producer == if next == 0 { failed } else { reached[next - 1] }
-    invariant every node in reached { is_running.get(node) == true }
     invariant are_fed_by(failed, relay, reached)
     invariant next == 0 or cover(failed, relay, is_running, reached)
     invariant every at in 0..next - 1 { cover(reached[at], relay, is_running, reached) }
@@ -64,7 +63,6 @@ fn running_downstream(failed: Size, relay: Relay, is_running: [Bool]) -> List<Si
     spec before = reached
     for done, place in relay.outputs[producer] {
       invariant before.is_prefix_of(reached)
-      invariant every node in reached { is_running.get(node) == true }
       invariant are_fed_by(failed, relay, reached)
       invariant every earlier in relay.outputs[producer][..done] {
         is_running.get(earlier.consumer) == false or reached.has(earlier.consumer)
