@@ -215,6 +215,15 @@ node count: wc -l
 edge src -> count
 END
 
+# One that has failed stops its consumers at once, even so.
+run 1 '' <<'END'
+on-failure stop-downstream
+node src: (while echo more; do sleep 0.1; done) & exit 4
+node count: wc -l
+edge src -> count
+END
+expect_line 'node count: stopped because src failed'
+
 # A truncated archive, or a typo in a filter, leaves yesterday's totals alone.
 seq 100000 | gzip > whole.gz
 head -c 100000 whole.gz > truncated.gz

@@ -48,3 +48,10 @@ for i in $(seq 200); do
 done > job
 timeout 60 "$PROGRAM" --progress 1ms job > out 2> /dev/null || { echo "the run failed"; exit 1; }
 yes 200 | head -n 200 | diff - out
+
+# Every producer of that graph fails, and no consumer sees its input end.
+{ echo 'on-failure stop-downstream'; sed 's/echo hello/&; exit 4/' job; } > failing
+code=0
+timeout 60 "$PROGRAM" failing > out 2> err || code=$?
+[ "$code" = 1 ] && [ ! -s out ] || { tail out err; exit 1; }
+[ "$(grep -c '^node c[0-9]*: stopped because p[0-9]* failed$' err)" = 200 ]
