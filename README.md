@@ -32,8 +32,9 @@ Build it with `stet release -o out/pipegraph`. Then save this as job.graph:
     edge sevens -> count: 58889 bytes
     edge nines -> count: 58889 bytes
 
-An edge is marked `cut` if its consumer exited before reading to the end. With `--progress 5s`, each
-edge's throughput and stalls are also logged to standard error, as a line of JSON every five seconds.
+An edge is marked `cut` if its consumer exited or was stopped before reading to the end. With
+`--progress 5s`, each edge's throughput and stalls are also logged to standard error, as a line of
+JSON every five seconds.
 
 The exit code is 0 if every command succeeded, and 1 if one failed. It's 2 for a mistake in the
 graph, such as a cycle, and then nothing is started. It's 3 if the runner had to give up, because it
@@ -55,6 +56,8 @@ node of its own.
 | `merge NAME concat` | NAME gets each input in full, in the order of the `edge` lines. |
 | `buffer SIZE` | The bound of every other edge, in place of 64K. A size is like 100, 4K or 2M, where K is 1,024 bytes. |
 | `spill SIZE` | The most that the run's temporary files may hold together, in place of 8G. `spill 0` forbids spilling. |
+| `on-failure RULE` | What a failure stops: `continue` (the default), `stop-downstream` or `stop-all`. |
+| `allow NAME CODE ...` | Exit codes from 1 to 255 that count as success for NAME, under any rule. Being killed by a signal never does. |
 
 A node with several inputs needs a `merge` line. Lines can be in any order, and `#` begins a comment.
 
@@ -72,6 +75,47 @@ with a line like this:
 
     pipegraph: edge noisy -> first needs more than the spill limit of 8589934592 bytes
 
+## Stopping on a failure
+
+By default a command that fails stops nothing, and its consumers see their input end, as in a shell.
+This job replaces its totals only if the whole archive was read and filtered:
+
+    on-failure stop-downstream
+    allow find 1  # grep exits with 1 when nothing matches.
+
+    node unzip: gzip -dc access.log.gz
+    node find: grep ERROR
+    node save: wc -l > totals.new && mv totals.new totals
+
+    edge unzip -> find
+    edge find -> save
+
+With no errors in the log, it saves 0 and reports `node find: exit 1, allowed`. With a truncated
+archive, it leaves `totals` alone and exits with 1, and its report begins:
+
+    node unzip: exit 1
+    node find: stopped because unzip failed
+    node save: stopped because unzip failed
+
+- `stop-downstream` stops the running commands that the failed one feeds, then those that they feed,
+  and so on. A command that has already succeeded, as `head` may have, ends that chain. Everything
+  else runs on.
+- `stop-all` stops every command that's still running.
+
+A stop is SIGTERM, and SIGKILL after 2 seconds, with no input closed first. A stopped command is sent
+nothing more, and hasn't succeeded even if it then exits 0.
+
+Under both rules, an output counts as ended only once it has closed and its command has succeeded.
+Until then its bytes flow as usual, but no consumer's input is closed, a `concat` doesn't go on, and
+a line merge adds no missing newline. Like any other wait, that may cause a spill.
+
+**A result that's already saved isn't undone.** That includes a file that a command writes as it
+goes, and one that `> totals` empties as the command starts. So write to another name and rename it
+at the end, as `save` does above.
+
+**A failure hidden inside a node isn't seen.** `gunzip | sort` exits as `sort` does, so it succeeds
+on a truncated archive. Give each a node of its own.
+
 ## What's proved, and what's tested
 
 Proved:
@@ -85,14 +129,15 @@ Proved:
 - Until a run is stopped, a running command's input is closed only once its producers have ended and
   all their bytes have been written to it. An output is closed only at its end, or once no consumer
   is left.
-- Until a run is stopped, an edge is cut only once its consumer has exited. One that's left uncut
-  after that exit was written in full.
+- Until a run is stopped, an edge is cut only once its consumer has exited, or been stopped for a
+  failure. One that's left uncut after that was written in full.
 - A line merge changes to another input only after a newline, and a concat merge only once the
   earlier inputs have been sent in full.
 - A merge has bytes ready for its command whenever its rule allows. It never waits for an edge that
   has ended or is full.
 - The runner stops watching a producer's open output only while one of its uncut edges is full, and
-  a consumer's open input only while there's nothing ready for it.
+  a consumer's open input only while there's nothing ready for it. That leaves out a stopped
+  command's pipes.
 - Bytes go to disk only on an edge that's already full, and only once the runner has judged its
   producer to be stuck. It never judges so while the consumer of one of that producer's full edges
   has bytes ready for it.
@@ -100,7 +145,16 @@ Proved:
   counts for nothing.
 - A read is refused for the limit just when it would take the files past it. That never happens if
   it would fit along with everything that the run has spilled so far.
-- Stopping a run asks for no pipe to be closed.
+- Stopping a run, or stopping commands for a failure, asks for no pipe to be closed.
+- Under a stop rule, the runner closes a running command's input only once every command with an
+  edge to it has been judged a success. No edge ends before its producer has been.
+- An exit is judged a success just if it's 0, an allowed code, or a SIGPIPE of a command that was
+  marked as having no consumer left. A command that's stopped for a failure never becomes one.
+- A failure that the runner acts on stops nothing with `continue`, and every running command with
+  `stop-all`. With `stop-downstream` it stops just the running commands that it feeds, directly or
+  through other running ones.
+- A command that's stopped for a failure is offered no more bytes, and none of its edges in stays
+  open to hold a producer back or to spill.
 
 Where those proofs stop:
 - Once an edge has spilled, they assume that the temporary file gives back what was written to it.
@@ -113,6 +167,9 @@ Where those proofs stop:
 Only tested:
 - That runs don't lock up, so that every byte does arrive in the end. That includes noticing each
   circle of waits, keeping the list of open pipes, and using each one that's ready.
+- That the runner acts on each failure at once, and on nothing else, and which failure a stopped
+  command's line names.
+- Marking a command as having no consumer left.
 - That a producer is judged to be stuck only in a circle of waits.
 - That the inputs of a line merge take turns.
 - That an edge is cut if its consumer left some of its bytes unread in the pipe.
@@ -121,11 +178,12 @@ Only tested:
 - Reading the graph file, accepting every graph that has no cycle, the report, the exit code and the
   logs.
 
-The tests run over two thousand random graphs of simulated commands. Some of those commands write
+The tests run over three thousand random graphs of simulated commands. Some of those commands write
 before they read, close their input or output and keep running, or fail partway. At every step the
 tests check the order, the merge rules, the backpressure, when pipes close, and that an edge only
-grows past its bound in a circle of waits. Other runs log their progress, are interrupted, or
-have a start or the disk fail. Those with a small spill limit have to give up just where a disk of
-that size would fill. Scripts in test/ run the built program with real commands, on streams of up to
-4.4 GB and graphs of up to 400 nodes and 40,000 edges. One fills the default limit of 8G, and is
-skipped unless the disk has twice that free.
+grows past its bound in a circle of waits. Under the stop rules, they also check which commands are
+stopped and when, with some that linger or then exit 0. Other runs log their progress, are
+interrupted, or have a start or the disk fail. Those with a small spill limit have to give up just
+where a disk of that size would fill. Scripts in test/ run the built program with real commands, on
+streams of up to 4.4 GB and graphs of up to 400 nodes and 40,000 edges. One fills the default limit
+of 8G, and is skipped unless the disk has twice that free.
