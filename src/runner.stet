@@ -47,6 +47,10 @@ pub type Run {
     }
   }
   claim every method { @on_failure == old @on_failure }
+  // A verdict never changes, so a stopped command doesn't succeed by exiting 0.
+  claim every method {
+    every node, known in old @verdicts { known is none or @verdicts.get(node) == some(known) }
+  }
 
 spec fn Run.has_succeeded(self, node: Int) -> Bool {
   @verdicts.get(node) is some(some(known)) and known.is_success()
@@ -305,14 +309,16 @@ fn Run.collect_endings(edit self, plan: Plan) -> List<Size> {
       and ending.unread == unread
   }
 
-  // A command only succeeds by its own exit, and never once a failure has stopped it.
-  claim before verdict.judge(exit, allowed_codes, _) {
-    last Commands.next_ending returned some(ending)
-      and exit == ending.exit
-      and allowed_codes == plan.nodes[ending.node].allowed_codes
+  // A new verdict comes from that command's own exit and its own `allow` line.
+  claim every node, known in @verdicts {
+    (old @verdicts).get(node) == some(known)
+      or any Commands.next_ending returned some(ending) {
+        ending.node == node
+          and plan.nodes.get(node) is some(planned)
+          and @was_cut_off.get(node) is some(was_cut_off)
+          and known == verdict.judge(ending.exit, planned.allowed_codes, was_cut_off)
+      }
   }
-
-  claim every node, known in old @verdicts { known is none or @verdicts.get(node) == some(known) }
 
   var failed = List<Size>()
   while Commands.next_ending() is some(ending) {
@@ -340,9 +346,11 @@ fn Run.stop_for(edit self, failed: Size) {
   }
 
   claim every Commands.stop(node) returned _ { @is_stopped_by(node, failed) }
+  claim before Relay.mark_exited(_, node, _) { Commands.stop(node) called }
 
-  claim before stops.caused_by(cause, rule, _, is_running) {
+  claim before stops.caused_by(cause, rule, graph, is_running) {
     cause == failed
+      and identical(graph, old @relay)
       and rule == old @on_failure
       and is_running == (old @verdicts).map(known => known is none)
   }
