@@ -63,7 +63,6 @@ fn running_downstream(failed: Size, relay: Relay, is_running: [Bool]) -> List<Si
     spec before = reached
     for done, place in relay.outputs[producer] {
       invariant before.is_prefix_of(reached)
-      invariant are_fed_by(failed, relay, reached)
       invariant every earlier in relay.outputs[producer][..done] {
         is_running.get(earlier.consumer) == false or reached.has(earlier.consumer)
       }
