@@ -1,5 +1,14 @@
 # Notes
 
+## Open questions
+- **What should become of the commands that a failed optional command feeds, under a stop rule?** The
+  job is meant to carry on without it. But rule 11 forbids ending their input, and rule 13 forbids
+  leaving them to wait. So they're stopped, as by `stop-downstream`, and the exit code is 1 unless
+  they're all optional too. Everything else runs on, even under `stop-all`.
+- **Should a command that feeds only an optional one outlive it?** Today it gets a SIGPIPE, as when
+  any last consumer exits, and that isn't a failure. That suits a filter in a side branch. But a
+  command with work of its own to finish, such as `tee FILE`, is cut short, and the job may exit 0.
+
 ## Rules that must always hold
 1. A graph with a cycle is rejected before any command starts.
 2. A consumer gets all of its producer's bytes, in order, unless it exits or is stopped first. Then
@@ -23,6 +32,10 @@
 13. Neither a failure nor waiting for a command's exit ever locks the runner up.
 14. Once its stop has begun, a command is sent nothing more, holds no producer back, and causes no
     spill. It hasn't succeeded, even if it then exits 0.
+15. When an optional side branch fails, its producer's other consumers still get all of their input.
+    Under any rule, an optional command's failure stops no command that it doesn't feed, directly or
+    through others.
+16. An `optional` line never hides the failure of a command that isn't optional.
 
 ## Other rules
 - An edge's count is the bytes written to its consumer's pipe. If it's cut, some may have gone unread.
@@ -42,6 +55,7 @@
   command has ended its own output, is a failure.
 - `allow` goes by the shell's exit code. A shell that's killed is never allowed, but one that exits
   with 128 plus the signal that killed its program is, if that code is listed.
+- An optional command whose exit couldn't be learned has failed, and is `exit unknown, optional`.
 - Under a stop rule, an output that has closed counts as unfinished until its command succeeds. So a
   line merge holds back a last line that lacks its newline, as it does any unfinished line, and an
   edge is cut if its consumer exits meanwhile.
