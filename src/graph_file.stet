@@ -19,6 +19,7 @@ type Draft {
   edges: List<EdgeLine> = [],
   merges: Map<Text, MergeLine> = Map(),
   allows: Map<Text, AllowLine> = Map(),
+  optional_lines: Map<Text, Int> = Map(),
   bound: Bound? = none,
   spill_limit: Size? = none,
   on_failure: FailureRule? = none,
@@ -83,8 +84,13 @@ fn Draft.add_line(edit self, line: Int, text: Str) {
       @allows[name] = AllowLine { line, codes: words[2..].map(code => parse_code(line, code)) }
     }
     ["allow", ..] => fail mistake(line, "expected `allow NODE CODE ...`")
+    ["optional", name] => {
+      if @optional_lines.has(name) { fail mistake(line, "{name} already has an `optional` line") }
+      @optional_lines[name] = line
+    }
+    ["optional", ..] => fail mistake(line, "expected `optional NODE`")
     else => {
-      kinds = "`node`, `edge`, `merge`, `buffer`, `spill`, `on-failure` or `allow`"
+      kinds = "`node`, `edge`, `merge`, `buffer`, `spill`, `on-failure`, `allow` or `optional`"
       fail mistake(line, "expected {kinds}")
     }
   }
@@ -154,6 +160,8 @@ fn Draft.resolve_nodes(self, positions: Map<Text, Size>, edges: [Edge]) -> List<
   for name, allow in @allows {
     nodes[position_of(positions, allow.line, name)].allowed_codes = allow.codes
   }
+
+  for name, line in @optional_lines { nodes[position_of(positions, line, name)].is_optional = true }
 
   nodes
 }

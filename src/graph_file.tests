@@ -54,6 +54,12 @@ test "an `allow` line anywhere in the file lists codes for just its node" {
   expect parsed.nodes[0].allowed_codes == [] and parsed.nodes[1].allowed_codes == [1, 255]
 }
 
+test "an `optional` line anywhere in the file marks just its node" {
+  nodes = "node a: x\nnode b: y\n"
+  parsed = parse(each("optional b\n{nodes}", "{nodes}optional b  # a"))
+  expect parsed.nodes.map(node => node.is_optional) == [false, true]
+}
+
 test "a file from a Windows editor is read" {
   expect parse("\u{feff}node a: x\r\n").nodes == [Node { name: "a", command: "x" }]
 }
@@ -61,7 +67,7 @@ test "a file from a Windows editor is read" {
 test "a mistake in a node is explained" {
   expect complaint("") == "0: the graph has no nodes"
   expect complaint("nodes a: x")
-    == "1: expected `node`, `edge`, `merge`, `buffer`, `spill`, `on-failure` or `allow`"
+    == "1: expected `node`, `edge`, `merge`, `buffer`, `spill`, `on-failure`, `allow` or `optional`"
   expect complaint(each("node", "node a", "node a: ", "node : x", "node a b: x"))
     == "1: expected `node NAME: COMMAND`"
   expect complaint("node a>b: x")
@@ -118,6 +124,13 @@ test "a mistake in an `allow` line is explained" {
   expect complaint(three_nodes + "allow d 1") == "4: there's no node named d"
 }
 
+test "a mistake in an `optional` line is explained" {
+  expect complaint(three_nodes + each("optional", "optional # a", "optional a b"))
+    == "4: expected `optional NODE`"
+  expect complaint("optional a\n{three_nodes}optional a") == "5: a already has an `optional` line"
+  expect complaint(three_nodes + "optional d") == "4: there's no node named d"
+}
+
 test "a cycle is named" {
   expect complaint(three_nodes + "edge b -> b") == "0: the graph has a cycle: b -> b"
   expect complaint(three_nodes + "edge a -> b\nedge b -> c\nedge c -> b")
@@ -127,7 +140,7 @@ test "a cycle is named" {
 test "a damaged file doesn't cause a panic" (position: u16, inserted: Text) {
   valid = three_nodes
     + "edge a -> c buffer 1K\nedge b -> c\nmerge c lines\nbuffer 9\nspill 1M\n"
-    + "allow a 1 2\non-failure stop-all\n"
+    + "allow a 1 2\non-failure stop-all\noptional b\n"
   at = Int(position) % valid.size
   _ = complaint(valid[..at] + inserted + valid[at + 1..])
 }

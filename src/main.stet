@@ -52,7 +52,7 @@ fn run_plan(plan: Plan, log_every: Interval?) -> u8 {
     return report_error(runner_failed, report.describe_failure(cause))
   }
 
-  if report.is_success(run) { 0 } else { command_failed }
+  if report.is_success(plan, run) { 0 } else { command_failed }
 }
 
 fn main() -> u8 {

@@ -52,6 +52,17 @@ test "an exit code is allowed for just the node that lists it" with scenarios {
   })
 }
 
+test "an optional command's failure is reported, and leaves the exit code alone" with scenarios {
+  with_graph("node a: first\nnode b: second\noptional a\nallow a 1", () => {
+    (first, note) = each((0, ""), (1, ", allowed"), (7, ", optional"))
+    (second, exit_code) = each((0, 0), (7, 1))
+    Exec.register("/bin/sh", Script { code: first }, ["first"])
+    Exec.register("/bin/sh", Script { code: second }, ["second"])
+    expected = "node a: exit {first}{note}\nnode b: exit {second}\n"
+    expect run_command("job") == CommandResult { exit_code, stderr: expected }
+  })
+}
+
 test "only a SIGPIPE is excused when the consumer exits first" with scenarios {
   with_graph("node a: produce\nnode b: quit\nedge a -> b", () => {
     (code, note, exit_code) = each((141, ", after its consumers exited", 0), (1, "", 1))
@@ -80,7 +91,8 @@ test "a SIGPIPE isn't excused by a consumer that exits afterward" with scenarios
 }
 
 test "if a command can't be started, the others are stopped" with scenarios {
-  with_graph("node a: produce\nnode b: broken\nedge a -> b", () => {
+  optional = each("", "optional a\noptional b\n")  // That changes nothing here.
+  with_graph("{optional}node a: produce\nnode b: broken\nedge a -> b", () => {
     Exec.register("/bin/sh", Script { steps: [:sleep(1h)] }, ["produce"])
     Exec.register("/bin/sh", Script { runnable: false }, ["broken"])
     expected = """

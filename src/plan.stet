@@ -22,6 +22,7 @@ pub data Node {
   command: Text,
   rule: MergeRule = :concat,
   allowed_codes: List<AllowedCode> = [],
+  is_optional: Bool = false,  // Whether the job can succeed without it.
 }
 
 // `from` and `to` are positions in the list of nodes.

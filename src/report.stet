@@ -25,8 +25,10 @@ pub fn describe_failure(failure: Failure) -> Text {
   }
 }
 
-pub fn is_success(run: Run) -> Bool {
-  run.verdicts.all(verdict => verdict is some(known) and known.is_success())
+pub fn is_success(plan: Plan, run: Run) -> Bool {
+  every position, node in plan.nodes {
+    node.is_optional or (run.verdicts[position] is some(known) and known.is_success())
+  }
 }
 
 fn describe_node(plan: Plan, run: Run, node: Size) -> Text {
@@ -39,6 +41,7 @@ fn describe_node(plan: Plan, run: Run, node: Size) -> Text {
   }
 
   match verdict {
+    :failed if plan.nodes[node].is_optional and exit is not :stopped => "{ending}, optional"
     :succeeded | :failed => ending
     :allowed => "{ending}, allowed"
     :excused => "{ending}, after its consumers exited"

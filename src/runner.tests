@@ -304,7 +304,8 @@ fn expect_finished(plan: Plan, run: Run) {
   expect run.exits.all(exit => exit is not none)
   expect not Commands.is_stopping  // Nothing is stopped unless the plan's rule calls for it.
   now = traffic()
-  expect report.is_success(run) == every node in 0..plan.nodes.size { now.has_succeeded(node) }
+  expect report.is_success(plan, run)
+    == every node in 0..plan.nodes.size { now.has_succeeded(node) }
   for node, process in now.processes {
     if process.is_stopped and plan.on_failure is not :stop_all {
       expect plan.on_failure is :stop_downstream and now.is_fed_by_failure(node)

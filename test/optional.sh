@@ -1,0 +1,86 @@
+#!/bin/sh
+# Runs graphs with optional commands through the built program.
+set -eu
+
+fail() { echo "$1"; cat job err; exit 1; }
+expect_line() { grep -qxE -- "$1" err || fail "expected '$1'"; }
+
+# Runs the graph on standard input, and checks its exit code and its output. A command can signal
+# the runner, whose process id is in $RUNNER.
+run() {
+  cat > job
+  code=0
+  timeout 20 sh -c 'RUNNER=$$ exec "$PROGRAM" job' > out 2> err || code=$?
+  [ "$code" = "$1" ] || fail "expected exit code $1, but got $code"
+  [ "$(cat out)" = "$2" ] || fail "expected the output '$2', but got '$(cat out)'"
+}
+
+run 2 '' <<'END'
+node tap: echo started
+optional top
+END
+expect_line "pipegraph: line 2: there's no node named top"
+
+run 2 '' <<'END'
+optional tap
+node tap: echo started
+optional tap
+END
+expect_line 'pipegraph: line 3: tap already has an `optional` line'
+
+# A side branch can fail by an exit code or a signal.
+run 0 300000 <<'END'
+node rows: seq 300000
+node tap: no-such-dashboard-client
+node load: wc -l
+edge rows -> tap
+edge rows -> load
+optional tap  # The dashboard may be down.
+END
+expect_line 'node tap: exit 127, optional'
+
+run 0 300000 <<'END'
+on-failure stop-downstream
+node rows: seq 300000
+node count: wc -l
+node tap: cat > /dev/null; kill -KILL $$
+optional tap
+node load: tail -n 1
+edge rows -> count
+edge count -> tap
+edge rows -> load
+END
+expect_line 'node tap: killed by signal 9, optional'
+
+# The word is left out for a command that succeeds, or that's stopped.
+run 0 1000 <<'END'
+on-failure stop-all
+optional tap
+allow tap 1
+optional load
+node rows: seq 1000
+node tap: grep ERROR
+node load: sleep 0.5; wc -l
+edge rows -> tap
+edge rows -> load
+END
+expect_line 'node tap: exit 1, allowed'
+expect_line 'node load: exit 0'
+
+run 1 '' <<'END'
+on-failure stop-all
+optional tap
+node rows: seq 1000
+node tap: sleep 8; echo sent
+node load: cat > /dev/null; exit 4
+edge rows -> tap
+edge rows -> load
+END
+expect_line 'node tap: stopped because load failed'
+expect_line 'node load: exit 4'
+
+run 143 '' <<'END'
+optional tap
+node tap: trap 'exit 7' TERM; kill -TERM $RUNNER; sleep 30 & wait
+END
+expect_line 'node tap: stopped by the runner'
