@@ -171,7 +171,7 @@ fn Run.step(edit self, plan: Plan) {
   }
 
   // Every ending is taken in first, since a command that has already succeeded isn't stopped.
-  for failed in @collect_endings(plan) { @stop_for(failed) }
+  for failed in @collect_endings(plan) { @stop_for(plan, failed) }
   @close_finished_pipes()
   if edit @progress is some(progress) and (progress.time_left() <= 0s or @running == 0) {
     progress.log(@relay)
@@ -338,7 +338,7 @@ fn Run.collect_endings(edit self, plan: Plan) -> List<Size> {
 }
 
 // Stops the commands that the plan's rule says to, now that this one has failed.
-fn Run.stop_for(edit self, failed: Size) {
+fn Run.stop_for(edit self, plan: Plan, failed: Size) {
   // Just those are stopped, and none of them is left with an edge in that could take more bytes.
   claim before Commands.stop(node) { last stops.caused_by returned nodes and nodes.has(node) }
   claim after stops.caused_by returned nodes {
@@ -351,14 +351,15 @@ fn Run.stop_for(edit self, failed: Size) {
   claim before stops.caused_by(cause, rule, graph, is_running) {
     cause == failed
       and identical(graph, old @relay)
-      and rule == old @on_failure
+      and rule == stops.rule_for(old @on_failure, plan.nodes[failed].is_optional)
       and is_running == (old @verdicts).map(known => known is none)
   }
 
   claim never uses Commands.close
 
   is_running = @verdicts.map(known => known is none)
-  for node in stops.caused_by(failed, @on_failure, @relay, is_running) {
+  rule = stops.rule_for(@on_failure, plan.nodes[failed].is_optional)
+  for node in stops.caused_by(failed, rule, @relay, is_running) {
     Commands.stop(node)
     @verdicts[node] = :stopped_by(failed)
 

@@ -20,6 +20,12 @@ spec fn cover(producer: Int, relay: Relay, is_running: [Bool], nodes: [Size]) ->
   }
 }
 
+// The rule to follow when one command fails. Under `stop-all`, the job carries on without an
+// optional one. What it feeds is still stopped, since that may never see its input end.
+pub fn rule_for(on_failure: FailureRule, is_optional: Bool) -> FailureRule {
+  if is_optional and on_failure is :stop_all { :stop_downstream } else { on_failure }
+}
+
 // `is_running` has a flag for each node, which is clear once it has exited or its stop has begun.
 pub fn caused_by(failed: Size, rule: FailureRule, relay: Relay, is_running: [Bool]) -> List<Size> {
   claim every node in result { is_running.get(node) == true }

@@ -84,3 +84,77 @@ optional tap
 node tap: trap 'exit 7' TERM; kill -TERM $RUNNER; sleep 30 & wait
 END
 expect_line 'node tap: stopped by the runner'
+
+# Even under stop-all, the rest of the job gets all of its input.
+run 0 300000 <<'END'
+on-failure stop-all
+optional tap
+node rows: seq 300000
+node tap: head -n 1 > /dev/null; exit 7
+node load: sleep 0.5; wc -l
+edge rows -> tap
+edge rows -> load
+END
+expect_line 'node tap: exit 7, optional'
+
+# A later failure still stops everything.
+run 1 '' <<'END'
+on-failure stop-all
+optional tap
+node rows: seq 1000; sleep 1; exit 3
+node tap: exit 7
+node load: wc -l
+edge rows -> tap
+edge rows -> load
+END
+expect_line 'node rows: exit 3'
+expect_line 'node tap: exit 7, optional'
+expect_line 'node load: stopped because rows failed'
+
+branch='optional tap
+node rows: seq 300000
+node tap: head -n 1; exit 7
+node copy: cat
+node send: cat > /dev/null && touch sent
+node load: sleep 0.5; wc -l
+edge rows -> tap
+edge tap -> copy
+edge copy -> send
+edge rows -> load'
+
+# Under a stop rule, what a failed optional command feeds never takes part of its input for the
+# whole. It's stopped, which fails the job unless all of it is optional too.
+for rule in stop-downstream stop-all; do
+  for case in '1:' '0:optional send'; do
+    run "${case%:*}" 300000 <<END
+on-failure $rule
+optional copy
+${case#*:}
+$branch
+END
+    expect_line 'node tap: exit 7, optional'
+    expect_line 'node copy: stopped because tap failed'
+    expect_line 'node send: stopped because tap failed'
+    [ ! -e sent ] || fail "a consumer took partial input for the whole"
+  done
+done
+
+# With no stop rule it sees its input end, as after any failure.
+run 0 300000 <<END
+$branch
+END
+[ -e sent ] || fail "a consumer didn't see its input end"
+
+# A filter that's left with no consumer hasn't failed.
+run 0 300000 <<'END'
+on-failure stop-all
+optional tap
+node rows: seq 300000
+node filter: cat
+node tap: exit 7
+node load: wc -l
+edge rows -> filter
+edge filter -> tap
+edge rows -> load
+END
+expect_line 'node filter: (killed by signal 13|exit 141), after its consumers exited'
