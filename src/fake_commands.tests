@@ -179,8 +179,8 @@ fn FakeCommands.blame(edit self, failed: Size) {
       if @processes[node].is_gone() or @processes[node].stop_cause is not none { continue }
       is_reached = match @plan.on_failure {
         :carry_on => false
-        :stop_all => true
-        :stop_downstream => @plan.edges.any(edge => {
+        :stop_all if not @plan.nodes[failed].is_optional => true
+        :stop_all | :stop_downstream => @plan.edges.any(edge => {
           edge.to == node and (edge.from == failed or @processes[edge.from].stop_cause == failed)
         })
       }

@@ -24,12 +24,14 @@ with Fs, Disk, FileInfo, FileControl = disk_with_temp_folder(),
 // Only the last kind can need a spill. A tree has no diamonds, and short lines fit every buffer.
 type Shape = tree | short_lines | anything
 
-// Filters read before they write, keep their pipes open, and succeed. Unruly commands may not.
-type Cast = filters | unruly
+// Filters read before they write, keep their pipes open, and succeed. Unruly commands may not. The
+// last cast is unruly too, and about half of it is optional.
+type Cast = filters | unruly | partly_optional
 
 fn random_plan(
   edit rng: random.Rng,
   shape: Shape,
+  cast: Cast,
   spill_limit: Size,
   on_failure: FailureRule,
 ) -> Plan {
@@ -55,7 +57,8 @@ fn random_plan(
   for node in 0..node_count {
     rule: MergeRule = if shape is :short_lines or rng.below(2) == 0 { :lines } else { :concat }
     allowed_codes: List<plan.AllowedCode> = if node % 3 == 2 { [1, 9] } else { [] }
-    nodes.push(Node { name: "{node}", command: "", rule, allowed_codes })
+    is_optional = cast is :partly_optional and rng.below(2) == 0
+    nodes.push(Node { name: "{node}", command: "", rule, allowed_codes, is_optional })
   }
 
   Plan.new(nodes, edges, spill_limit, on_failure)
@@ -71,7 +74,7 @@ fn random_text(edit rng: random.Rng, shape: Shape) -> Text {
 }
 
 fn random_program(edit rng: random.Rng, shape: Shape, cast: Cast) -> Program {
-  if cast is :unruly {
+  if cast is not :filters {
     match rng.below(6) {
       // An unfinished last line would run into the first line that's copied, and make a long one.
       0 | 1 if shape is :short_lines => return :banner("xx\n".repeat(rng.below(20)))
@@ -120,7 +123,7 @@ fn set_up(
   spill_limit: Size = 1 << 20,
 ) -> Plan {
   var rng = random.new(seed), processes = List<Process>()
-  plan = random_plan(edit rng, shape, spill_limit, on_failure)
+  plan = random_plan(edit rng, shape, cast, spill_limit, on_failure)
   for node in 0..plan.nodes.size {
     is_source = not plan.edges.any(edge => edge.to == node)
     processes.push(random_process(edit rng, shape, cast, is_source))
@@ -304,12 +307,18 @@ fn expect_finished(plan: Plan, run: Run) {
   expect run.exits.all(exit => exit is not none)
   expect not Commands.is_stopping  // Nothing is stopped unless the plan's rule calls for it.
   now = traffic()
-  expect report.is_success(plan, run)
-    == every node in 0..plan.nodes.size { now.has_succeeded(node) }
+  required =
+    List.filled_by(plan.nodes.size, node => node).filter(node => not plan.nodes[node].is_optional)
+  expect report.is_success(plan, run) == required.all(node => now.has_succeeded(node))
+  may_stop_all = plan.on_failure is :stop_all and required.any(node => now.has_failed(node))
+  lines = report.text(plan, run).lines().map(line => "{line}")
   for node, process in now.processes {
-    if process.is_stopped and plan.on_failure is not :stop_all {
-      expect plan.on_failure is :stop_downstream and now.is_fed_by_failure(node)
+    if process.is_stopped and not may_stop_all {
+      expect plan.on_failure is not :carry_on and now.is_fed_by_failure(node)
     }
+
+    is_optional_failure = plan.nodes[node].is_optional and now.has_failed(node)
+    expect lines[node].ends_with(", optional") == is_optional_failure
   }
 
   expect_honest_edges(plan, run)
@@ -350,6 +359,25 @@ test "so do graphs where a failure stops what's downstream" {
 test "so do graphs where a failure stops everything" {
   set_time_limit(120s)
   expect 50 < check_stop_rule(:stop_all, first_seed: 4000) < 550
+}
+
+test "so do graphs with optional commands, under each rule" {
+  set_time_limit(120s)
+  on_failure = each(FailureRule.all)
+  var carried_on = 0, stopped_by_optional = 0
+  for seed in 5000..5400 {
+    plan = set_up(u32(seed), :anything, :partly_optional, on_failure)
+    var run = Run.new(plan)
+    watch(:anything, () => run.execute(plan))
+    expect_finished(plan, run)
+    if report.is_success(plan, run) and run.verdicts.has(:failed) { carried_on += 1 }
+    stopped_by_optional += Commands.processes.count(process => {
+      process.stop_cause is some(failed) and plan.nodes[failed].is_optional
+    })
+  }
+
+  expect carried_on > 20
+  expect on_failure is :carry_on or stopped_by_optional > 20
 }
 
 test "if a start or the disk fails, no consumer takes part of its input for the whole" {

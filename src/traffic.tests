@@ -45,11 +45,15 @@ fn Traffic.has_ended(self, edge: Edge) -> Bool {
     and (@plan.on_failure is :carry_on or @has_succeeded(edge.from))
 }
 
+// Once the run is over, whether the node failed by itself.
+pub fn Traffic.has_failed(self, node: Size) -> Bool {
+  not @has_succeeded(node) and not @processes[node].is_stopped
+}
+
 // Whether a command that failed by itself feeds the node, directly or through others.
 pub fn Traffic.is_fed_by_failure(self, node: Size) -> Bool {
   @plan.edges.any(edge => {
-    has_failed = not @has_succeeded(edge.from) and not @processes[edge.from].is_stopped
-    edge.to == node and (has_failed or @is_fed_by_failure(edge.from))
+    edge.to == node and (@has_failed(edge.from) or @is_fed_by_failure(edge.from))
   })
 }
 
