@@ -41,6 +41,9 @@ fn report_error(exit_code: u8, message: Str) -> u8 {
 }
 
 fn run_plan(plan: Plan, log_every: Interval?) -> u8 {
+  // No exit code of 0 hides a run that was given up, or a command that the job needed.
+  claim (result == 0) == (Run.execute returned _ and report.is_success returned true)
+
   var run = Run.new(plan, log_every), processes = Processes.new()
   var failure: Failure? = none
   with Commands = edit processes, Log = JsonRecords {} {

@@ -26,6 +26,10 @@ pub fn describe_failure(failure: Failure) -> Text {
 }
 
 pub fn is_success(plan: Plan, run: Run) -> Bool {
+  claim result == not any position, node in plan.nodes {
+    not node.is_optional and not run.has_succeeded(position)
+  }
+
   every position, node in plan.nodes {
     node.is_optional or (run.verdicts[position] is some(known) and known.is_success())
   }

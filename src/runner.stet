@@ -52,7 +52,7 @@ pub type Run {
     every node, known in old @verdicts { known is none or @verdicts.get(node) == some(known) }
   }
 
-spec fn Run.has_succeeded(self, node: Int) -> Bool {
+pub spec fn Run.has_succeeded(self, node: Int) -> Bool {
   @verdicts.get(node) is some(some(known)) and known.is_success()
 }
 
@@ -353,6 +353,11 @@ fn Run.stop_for(edit self, plan: Plan, failed: Size) {
       and identical(graph, old @relay)
       and rule == stops.rule_for(old @on_failure, plan.nodes[failed].is_optional)
       and is_running == (old @verdicts).map(known => known is none)
+  }
+
+  // An optional command takes nothing down with it that it doesn't feed.
+  claim if plan.nodes[failed].is_optional {
+    every stops.caused_by returned nodes { stops.are_fed_by(failed, old @relay, nodes) }
   }
 
   claim never uses Commands.close

@@ -7,7 +7,7 @@ spec fn feeds(relay: Relay, producer: Int, consumer: Int) -> Bool {
 }
 
 // Whether each of these nodes is fed by the failed one, or by one that comes earlier in the list.
-spec fn are_fed_by(failed: Int, relay: Relay, nodes: [Size]) -> Bool {
+pub spec fn are_fed_by(failed: Int, relay: Relay, nodes: [Size]) -> Bool {
   every at, node in nodes {
     feeds(relay, failed, node) or any earlier in 0..at { feeds(relay, nodes[earlier], node) }
   }
@@ -23,6 +23,12 @@ spec fn cover(producer: Int, relay: Relay, is_running: [Bool], nodes: [Size]) ->
 // The rule to follow when one command fails. Under `stop-all`, the job carries on without an
 // optional one. What it feeds is still stopped, since that may never see its input end.
 pub fn rule_for(on_failure: FailureRule, is_optional: Bool) -> FailureRule {
+  claim if is_optional and on_failure is not :carry_on {
+    result is :stop_downstream
+  } else {
+    result == on_failure
+  }
+
   if is_optional and on_failure is :stop_all { :stop_downstream } else { on_failure }
 }
 
