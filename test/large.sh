@@ -55,3 +55,14 @@ code=0
 timeout 60 "$PROGRAM" failing > out 2> err || code=$?
 [ "$code" = 1 ] && [ ! -s out ] || { tail out err; exit 1; }
 [ "$(grep -c '^node c[0-9]*: stopped because p[0-9]* failed$' err)" = 200 ]
+
+# If they're all optional, the job carries on without them, even under stop-all.
+{
+  sed 's/stop-downstream/stop-all/' failing
+  for i in $(seq 200); do printf 'optional p%d\noptional c%d\n' "$i" "$i"; done
+  echo 'node load: sleep 2; echo loaded'
+} > job
+run
+echo loaded | diff - out
+[ "$(grep -c '^node p[0-9]*: exit 4, optional$' err)" = 200 ]
+[ "$(grep -c '^node c[0-9]*: stopped because p[0-9]* failed$' err)" = 200 ]
