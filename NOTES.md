@@ -1,7 +1,7 @@
 # Notes
 
 ## Open questions
-- **What should become of the commands that a failed optional command feeds, under a stop rule?** The
+- **Under a stop rule, what should become of the commands that a failed optional one feeds?** The
   job is meant to carry on without it. But rule 11 forbids ending their input, and rule 13 forbids
   leaving them to wait. So they're stopped, as by `stop-downstream`, and the exit code is 1 unless
   they're all optional too. Everything else runs on, even under `stop-all`.

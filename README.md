@@ -36,9 +36,9 @@ An edge is marked `cut` if its consumer exited or was stopped before reading to 
 `--progress 5s`, each edge's throughput and stalls are also logged to standard error, as a line of
 JSON every five seconds.
 
-The exit code is 0 if every command succeeded, and 1 if one failed. It's 2 for a mistake in the
-graph, such as a cycle, and then nothing is started. It's 3 if the runner had to give up, because it
-couldn't start a command or use the disk, or would have passed the spill limit.
+The exit code is 0 if every command that isn't optional succeeded, and otherwise 1. It's 2 for a
+mistake in the graph, such as a cycle, and then nothing is started. It's 3 if the runner had to give
+up, because it couldn't start a command or use the disk, or would have passed the spill limit.
 
 When the runner gives up or is interrupted, each command gets SIGTERM, and SIGKILL after 2 seconds.
 No input is closed first, so that no consumer takes part of its input for the whole. **But the
@@ -58,6 +58,7 @@ node of its own.
 | `spill SIZE` | The most that the run's temporary files may hold together, in place of 8G. `spill 0` forbids spilling. |
 | `on-failure RULE` | What a failure stops: `continue` (the default), `stop-downstream` or `stop-all`. |
 | `allow NAME CODE ...` | Exit codes from 1 to 255 that count as success for NAME, under any rule. Being killed by a signal never does. |
+| `optional NAME` | If NAME fails, by any exit code or a signal, the job carries on without it. |
 
 A node with several inputs needs a `merge` line. Lines can be in any order, and `#` begins a comment.
 
@@ -100,7 +101,7 @@ archive, it leaves `totals` alone and exits with 1, and its report begins:
 - `stop-downstream` stops the running commands that the failed one feeds, then those that they feed,
   and so on. A command that has already succeeded, as `head` may have, ends that chain. Everything
   else runs on.
-- `stop-all` stops every command that's still running.
+- `stop-all` stops every command that's still running, unless the failed one is optional.
 
 A stop is SIGTERM, and SIGKILL after 2 seconds, with no input closed first. A stopped command is sent
 nothing more, and hasn't succeeded even if it then exits 0.
@@ -115,6 +116,43 @@ at the end, as `save` does above.
 
 **A failure hidden inside a node isn't seen.** `gunzip | sort` exits as `sort` does, so it succeeds
 on a truncated archive. Give each a node of its own.
+
+## Optional commands
+
+This job loads its rows and exits with 0, even if the dashboard is down:
+
+    on-failure stop-all
+    optional tap
+
+    node rows: cat rows.csv
+    node count: wc -l
+    node tap: send-to-dashboard
+    node load: load-rows
+
+    edge rows -> count
+    edge count -> tap
+    edge rows -> load
+
+The report still shows the failure, as `node tap: exit 7, optional` or
+`node tap: killed by signal 9, optional`. While it runs, an optional command is like any other. It
+can hold its producer back, another command's failure can stop it, and the runner waits for it.
+
+That's not the same as `allow`, and a node can have both lines:
+
+| | `allow` | `optional` |
+|-|-|-|
+| It covers | the exit codes that it lists | any exit code, and a kill |
+| The command has | succeeded | failed, but the job hasn't |
+| Under a stop rule, its consumers | see their input end | are stopped |
+
+**Under a stop rule, what a failed optional command feeds is still stopped,** so that nothing takes
+part of its input for the whole. Both rules then act as `stop-downstream` does. A stopped command
+hasn't succeeded, so the job exits with 1 unless those commands are optional too. With `continue`
+they see their input end, so the job may exit with 0 on the part that they got.
+
+**A command that feeds only an optional one gets a SIGPIPE** if it writes after that one has exited,
+as `count` may above. As always, that isn't a failure. So don't let a command that has to finish,
+such as `tee FILE`, feed only optional ones.
 
 ## What's proved, and what's tested
 
@@ -152,7 +190,9 @@ Proved:
   marked as having no consumer left. A command that's stopped for a failure never becomes one.
 - A failure that the runner acts on stops nothing with `continue`, and every running command with
   `stop-all`. With `stop-downstream` it stops just the running commands that it feeds, directly or
-  through other running ones.
+  through other running ones. An optional command's failure stops just those under `stop-all` too.
+- The runner chooses the exit code 0 just if the run came to its end, and every command that isn't
+  optional has been judged a success.
 - A command that's stopped for a failure is offered no more bytes, and none of its edges in stays
   open to hold a producer back or to spill.
 
@@ -169,21 +209,22 @@ Only tested:
   circle of waits, keeping the list of open pipes, and using each one that's ready.
 - That the runner acts on each failure at once, and on nothing else, and which failure a stopped
   command's line names.
+- That the other consumers of an optional side branch's producer get all of their input in the end.
 - Marking a command as having no consumer left.
 - That a producer is judged to be stuck only in a circle of waits.
 - That the inputs of a line merge take turns.
 - That an edge is cut if its consumer left some of its bytes unread in the pipe.
 - Starting, watching and stopping real processes, and stopping on a signal, a failure or the spill
   limit. That includes naming the edge that needed the room.
-- Reading the graph file, accepting every graph that has no cycle, the report, the exit code and the
-  logs.
+- Reading the graph file, accepting every graph that has no cycle, the report, the logs, and the
+  code that the program really exits with.
 
 The tests run over three thousand random graphs of simulated commands. Some of those commands write
 before they read, close their input or output and keep running, or fail partway. At every step the
 tests check the order, the merge rules, the backpressure, when pipes close, and that an edge only
 grows past its bound in a circle of waits. Under the stop rules, they also check which commands are
-stopped and when, with some that linger or then exit 0. Other runs log their progress, are
-interrupted, or have a start or the disk fail. Those with a small spill limit have to give up just
-where a disk of that size would fill. Scripts in test/ run the built program with real commands, on
-streams of up to 4.4 GB and graphs of up to 400 nodes and 40,000 edges. One fills the default limit
-of 8G, and is skipped unless the disk has twice that free.
+stopped and when, with some that linger or then exit 0. Other runs have optional commands, log their
+progress, are interrupted, or have a start or the disk fail. Those with a small spill limit have to
+give up just where a disk of that size would fill. Scripts in test/ run the built program with real
+commands, on streams of up to 4.4 GB and graphs of up to 400 nodes and 40,000 edges. One fills the
+default limit of 8G, and is skipped unless the disk has twice that free.
