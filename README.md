@@ -156,60 +156,72 @@ such as `tee FILE`, feed only optional ones.
 
 ## What's proved, and what's tested
 
-Proved:
+Proved of the graph and its bytes:
 - A graph that's accepted has no cycle.
 - Each edge is given its own producer, consumer and bound, and a merge's inputs are in the order of
   the edges.
-- A buffer never holds more than its bound. That doesn't count the bytes on disk.
 - What's read from a producer goes to each of its edges that hasn't been cut, and to no other. Each
   edge passes its bytes on in order, with none skipped or repeated. All that's ever added is the
   newline that a last line lacks in a line merge.
-- Until a run is stopped, a running command's input is closed only once its producers have ended and
-  all their bytes have been written to it. An output is closed only at its end, or once no consumer
-  is left.
-- Until a run is stopped, an edge is cut only once its consumer has exited, or been stopped for a
-  failure. One that's left uncut after that was written in full.
 - A line merge changes to another input only after a newline, and a concat merge only once the
   earlier inputs have been sent in full.
-- A merge has bytes ready for its command whenever its rule allows. It never waits for an edge that
-  has ended or is full.
-- The runner stops watching a producer's open output only while one of its uncut edges is full, and
-  a consumer's open input only while there's nothing ready for it. That leaves out a stopped
-  command's pipes.
+- The runner closes a running command's input only once its producers' outputs have ended, and all
+  their bytes have been written to it. It closes an output only at its end, or once no consumer is
+  left.
+- Until the runner gives up or is interrupted, an edge is cut only once its consumer has exited, or
+  been stopped for a failure. One that's left uncut after that was written in full.
+
+Proved of buffers and the disk:
+- A buffer never holds more than its bound. That doesn't count the bytes on disk.
+- Unless a command has been stopped, the runner holds its output back only while one of its edges is
+  full, and its input only while the merge rule allows nothing to be sent.
+- A merge never waits for an edge that has ended or is full.
 - Bytes go to disk only on an edge that's already full, and only once the runner has judged its
-  producer to be stuck. It never judges so while the consumer of one of that producer's full edges
-  has bytes ready for it.
+  producer to be stuck. A producer that's held back by a consumer with bytes still to take is never
+  judged so.
 - The temporary files together never hold more than the spill limit. An edge whose spill is empty
   counts for nothing.
 - A read is refused for the limit just when it would take the files past it. That never happens if
   it would fit along with everything that the run has spilled so far.
-- Stopping a run, or stopping commands for a failure, asks for no pipe to be closed.
-- Under a stop rule, the runner closes a running command's input only once every command with an
-  edge to it has been judged a success. No edge ends before its producer has been.
-- An exit is judged a success just if it's 0, an allowed code, or a SIGPIPE of a command that was
-  marked as having no consumer left. A command that's stopped for a failure never becomes one.
+
+Proved of failures:
+- An exit is judged a success just if it's 0, an allowed code, or a SIGPIPE (or 141) once the
+  command has been marked as having no consumer left. So a command may succeed without finishing its
+  work.
+- The runner chooses the exit code 0 only if every command that isn't optional has been judged a
+  success.
+- Under a stop rule, the runner ends an edge only once its producer has been judged a success, and
+  closes a running command's input only once all of its producers have.
 - A failure that the runner acts on stops nothing with `continue`, and every running command with
   `stop-all`. With `stop-downstream` it stops just the running commands that it feeds, directly or
   through other running ones. An optional command's failure stops just those under `stop-all` too.
-- The runner chooses the exit code 0 just if the run came to its end, and every command that isn't
-  optional has been judged a success.
-- A command that's stopped for a failure is offered no more bytes, and none of its edges in stays
-  open to hold a producer back or to spill.
+- A command that's stopped for a failure is sent nothing more, holds no producer back, and causes no
+  spill. It stays marked as stopped, however it then exits.
+- Once the runner has begun to stop the whole run, it asks for no pipe to be closed.
 
 Where those proofs stop:
+- They cover each read, write and close that the runner asks for, and not the processes and pipes
+  that carry those out. That a read gives no more than was asked for is checked at run time.
+- They don't say what a command does once its output is closed. One that exits with an error in
+  place of a SIGPIPE, as a Python script does, has failed. So an optional command's failure can
+  still lead to the rest being stopped, unless the commands that feed only it are optional too.
+- They don't say how soon the runner notices a signal. If the signal reaches its commands too, as it
+  does when one graph runs inside another, a consumer may see its input end first.
 - Once an edge has spilled, they assume that the temporary file gives back what was written to it.
 - A file's size is taken to be the bytes that were written to it, until the runner drops it. A write
   that fails partway isn't counted, though it was checked against the limit too, and ends the run.
-- They cover each read, write and close that the runner asks for, and not the processes and pipes
-  that carry those out. That a read gives no more than was asked for is checked at run time.
 - They don't say that a run ends, or that it can't panic.
 
 Only tested:
-- That runs don't lock up, so that every byte does arrive in the end. That includes noticing each
-  circle of waits, keeping the list of open pipes, and using each one that's ready.
+- That runs don't lock up, so that every byte does arrive in the end, even beside a failed optional
+  command. That includes noticing each circle of waits, keeping the list of open pipes, and using
+  each one that's ready.
+- That a command that's stopped for a failure doesn't count as a success, either for the exit code
+  or for ending its consumers' input.
+- That the runner waits for every command, even an optional one, and that a run that gave up or was
+  interrupted never exits with 0.
 - That the runner acts on each failure at once, and on nothing else, and which failure a stopped
   command's line names.
-- That the other consumers of an optional side branch's producer get all of their input in the end.
 - Marking a command as having no consumer left.
 - That a producer is judged to be stuck only in a circle of waits.
 - That the inputs of a line merge take turns.
