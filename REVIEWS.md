@@ -90,3 +90,73 @@ README.md or NOTES.md names each of these. I tried them, and each can hurt.
    short lines gave 603 broken ones, with no warning.
 6. **Should a lock-up through a named pipe be reported?** A split into `cat > fifo` and `cat fifo -`
    waited silently until I interrupted it.
+
+## 2027-01-07, at 53283e2
+
+I looked where the review above didn't. Its bugs and gaps still stand, since no code has changed.
+
+I ran 1,000 random graphs with buffers from 1 byte, binary data, lines longer than a buffer and
+`--progress`, and compared each consumer's bytes with the report and the logs. I also tried 1,000
+inputs of 10 MB into one merge, the runner's memory and idle time, Ctrl-C and a hangup on a real
+terminal, running under `timeout`, a stop while other edges are busy, closed, full and slow standard
+streams, `ulimit -f`, and a graph read through a pipe or a link. All of that was right. The bugs came
+from repeating a stop on a busy machine, and from the end of a command's line.
+
+### Bugs, worst first
+
+**1. A stopped node that uses `timeout` can save part of its input as the whole.**
+
+    # job.graph
+    on-failure stop-downstream
+    node rows: seq 1000; sleep 0.1; exit 4
+    node load: timeout 60 cat | wc -l > totals
+    edge rows -> load
+
+It takes a busy machine, so run it eight at a time (this one has four cores):
+
+    seq 1000 | xargs -P 8 -I N sh -c 'mkdir runN; cd runN; pipegraph ../job.graph 2> report'
+    cat run*/totals
+
+Every `totals` should be empty, since `rows` failed. README.md says that a stop closes no input
+first. Its warning about a pipe inside a node is for a program that survives SIGTERM, and `wc` doesn't.
+
+In 41 of 1,000 runs, `totals` held 1000. Each run still exited 1, with
+`node load: stopped because rows failed`. With other commands for `load`, in 1,000 runs each:
+- `timeout 60 cat > part; echo loaded > totals` has no pipe, and wrote `loaded` 58 times.
+- `timeout 60 grep 1 | wc -l > totals.new && mv totals.new totals` saves as README.md advises, and
+  twice replaced good totals with 0.
+- `timeout 60 cat | gzip > out.gz` left a valid archive 41 times.
+
+Without `timeout`, job.graph and the first two of those never went wrong in 1,000 runs each. Nor did
+job.graph with `timeout --foreground`, or in 200 runs one at a time on an idle machine.
+
+**2. A command that ends in an escaped space is changed, and gives a wrong answer without warning.**
+The second line here ends with a backslash and then one space, a common way to give `cut` a space:
+
+    node rows: echo "ann 42"
+    node ages: cut -f2 -d\ 
+    edge rows -> ages
+
+It should print `42`, as the same text does in /bin/sh. README.md says that COMMAND is "a command for
+/bin/sh". It printed `ann 42` and exited 0, every time. Likewise `tr , \ ` turns `a,b` into `a\b`.
+
+### Known gaps, for the owner to decide
+
+1. **Should one long line make a line merge spill the whole rest of a stream?** README.md's rule for
+   a circle of waits allows it, but its only example is a `concat`.
+
+       spill 20M
+       node log: python3 -c 'print("ERROR" + "x" * 100000)'; seq 10000000
+       node errors: grep ERROR
+       node all: wc -l
+       edge log -> errors
+       edge errors -> all
+       edge log -> all
+       merge all lines
+
+   `grep` keeps the end of that line until it has more to print, so the rest of the log goes to disk,
+   and the run gives up with exit 3. With `buffer 1M` it finishes and spills nothing. The message
+   points only to the spill limit.
+2. **Should Ctrl-\ and a second Ctrl-C skip the cleanup and the report?** NOTES.md says so of a runner
+   that "dies in any other way", but not of a second SIGINT, here 0.3 seconds after the first. Each
+   left a command's lock file behind in 30 of 30 runs. No partial input was saved.
