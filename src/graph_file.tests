@@ -64,11 +64,21 @@ test "a file from a Windows editor is read" {
   expect parse("\u{feff}node a: x\r\n").nodes == [Node { name: "a", command: "x" }]
 }
 
+test "a command runs to the end of its line, less only the LF or CRLF" {
+  command = each(`cut -f2 -d\ `, "tr , \\\t", "echo a  ", "echo a\r ")
+  ending = each("", "\n", "\r\n", "\nnode b: x", "\r\nnode b: x")
+  expect parse("node a: {command}{ending}").nodes[0].command == command
+}
+
+test "a CR is only dropped before an LF" {
+  expect parse(each("node a: x\r", "node a: x\r\r\n")).nodes[0].command == "x\r"
+}
+
 test "a mistake in a node is explained" {
   expect complaint("") == "0: the graph has no nodes"
   expect complaint("nodes a: x")
     == "1: expected `node`, `edge`, `merge`, `buffer`, `spill`, `on-failure`, `allow` or `optional`"
-  expect complaint(each("node", "node a", "node a: ", "node : x", "node a b: x"))
+  expect complaint(each("node", "node a", "node a: ", "node a: \t \r\n", "node : x", "node a b: x"))
     == "1: expected `node NAME: COMMAND`"
   expect complaint("node a>b: x")
     == "1: a name may only have the letters A to Z, digits, `_`, `-` and `.`"

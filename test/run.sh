@@ -124,3 +124,9 @@ echo 'node curious: cat; echo "$GREETING" >&2' > job
 GREETING=hello timeout 60 "$PROGRAM" job < numbers > out 2> err
 [ ! -s out ]
 expect_line err hello
+
+# A command keeps a space at the end of its line.
+printf 'node rows: echo "ann 42"\nnode ages: cut -f2 -d\\ \nedge rows -> ages\n' | run 0
+expect_line out 42
+printf 'node rows: echo a,b\r\nnode spaced: tr , \\ \r\nedge rows -> spaced\r\n' | run 0
+expect_line out 'a b'
