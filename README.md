@@ -50,7 +50,7 @@ node of its own.
 
 | Line | Meaning |
 |-|-|
-| `node NAME: COMMAND` | A command for /bin/sh. With no edge in, it reads nothing. With no edge out, it writes to the runner's standard output. |
+| `node NAME: COMMAND` | A command for /bin/sh, which runs to the end of the line, less only the LF or CRLF. With no edge in, it reads nothing. With no edge out, it writes to the runner's standard output. |
 | `edge FROM -> TO` | Copies FROM's output to TO's input. Add `buffer SIZE` to set this edge's bound. |
 | `merge NAME lines` | NAME gets whole lines from its inputs, as they arrive. |
 | `merge NAME concat` | NAME gets each input in full, in the order of the `edge` lines. |

@@ -98,7 +98,7 @@ fn Draft.add_line(edit self, line: Int, text: Str) {
 
 fn Draft.add_node(edit self, line: Int, text: Str) {
   (head, rest) = text.cut(':')
-  command = (rest else "").trim()
+  command = (rest else "").trim_start()
   [_, name] = head.words().list() else fail mistake(line, "expected `node NAME: COMMAND`")
   if not name.bytes.all(byte => name_bytes.has(byte)) {
     fail mistake(line, "a name may only have the letters A to Z, digits, `_`, `-` and `.`")
