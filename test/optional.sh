@@ -158,3 +158,144 @@ edge filter -> tap
 edge rows -> load
 END
 expect_line 'node filter: (killed by signal 13|exit 141), after its consumers exited'
+
+# What feeds a failed optional command runs on, under every rule.
+for rule in continue stop-downstream stop-all; do
+  run 0 '' <<END
+on-failure $rule
+optional tap
+node rows: seq 500000
+node keep: tee kept
+node tap: exit 7
+edge rows -> keep
+edge keep -> tap
+END
+  seq 500000 | cmp - kept || fail "a producer was cut short"
+  expect_line 'node rows: exit 0'
+  expect_line 'node keep: exit 0'
+  expect_line 'node tap: exit 7, optional'
+  expect_line 'edge rows -> keep: 3388895 bytes'
+  expect_line 'edge keep -> tap: [0-9]+ bytes, cut'
+done
+
+# This filter would fail on a closed output, as a Python one does, and so stop the load.
+run 0 500000 <<'END'
+on-failure stop-all
+optional tap
+node rows: seq 500000
+node pick: trap '' PIPE; grep 7
+node tap: exit 7
+node load: wc -l
+edge rows -> pick
+edge pick -> tap
+edge rows -> load
+END
+expect_line 'node pick: exit 0'
+expect_line 'node load: exit 0'
+
+# The bytes that the edge no longer carries aren't counted, and need no room.
+run 0 1 <<'END'
+spill 0
+optional format
+optional tap
+node keep: sleep 1; seq 500000
+node format: cat
+node tap: kill -KILL $$
+node first: head -n 1
+edge keep -> format
+edge format -> tap
+edge keep -> first
+END
+expect_line 'node keep: exit 0'
+expect_line 'node format: exit 0'
+expect_line 'node tap: killed by signal 9, optional'
+expect_line 'edge keep -> format: 3388895 bytes'
+expect_line 'edge format -> tap: 0 bytes, cut'
+
+# The producer's own failure counts, even if it looks like a SIGPIPE.
+for own in 5 141; do
+  run 1 '' <<END
+on-failure stop-downstream
+optional tap
+node rows: seq 500000 && exit $own
+node tap: exit 7
+edge rows -> tap
+END
+  expect_line "node rows: exit $own"
+  expect_line 'node tap: exit 7, optional'
+done
+
+# What feeds an optional command that the failure stopped runs on too.
+run 0 '' <<'END'
+on-failure stop-downstream
+optional login
+optional tap
+node login: exit 7
+node keep: sleep 1; seq 500000
+node tap: wc -l
+edge login -> tap
+edge keep -> tap
+merge tap concat
+END
+expect_line 'node keep: exit 0'
+expect_line 'node tap: stopped because login failed'
+
+# An early success still ends its producer, and so does a failure that stops a required command.
+run 1 1 <<'END'
+on-failure stop-all
+optional first
+optional tap
+node ones: yes 1
+node first: head -n 1
+node twos: yes 2
+node tap: exit 7
+node load: wc -l
+edge ones -> first
+edge twos -> tap
+edge tap -> load
+END
+expect_line 'node ones: (killed by signal 13|exit 141), after its consumers exited'
+expect_line 'node twos: (killed by signal 13|exit 141), after its consumers exited'
+expect_line 'node load: stopped because tap failed'
+
+# The runner waits even for an endless producer, until it's interrupted.
+run 143 '' <<'END'
+optional tap
+node endless: (sleep 1; kill -TERM $RUNNER) & yes
+node tap: exit 7
+edge endless -> tap
+END
+expect_line 'node endless: stopped by the runner'
+
+# It waits for the end of the output, as the optional command would have.
+for rule in continue stop-downstream stop-all; do
+  rm kept
+  run 0 '' <<END
+on-failure $rule
+optional tap
+node keep: (sleep 0.5; seq 500000 | tee kept) &
+node tap: exit 7
+edge keep -> tap
+END
+  seq 500000 | cmp - kept || fail "a producer's background work was cut short"
+done
+
+# It doesn't wait for what's left in the background by a failure that would have stopped the reader.
+run 0 '' <<'END'
+on-failure stop-downstream
+optional rows
+optional tap
+node rows: yes & sleep 0.3; exit 4
+node tap: cat > /dev/null
+edge rows -> tap
+END
+expect_line 'node tap: stopped because rows failed'
+
+run 1 '' <<'END'
+on-failure stop-all
+optional tap
+node rows: yes &
+node tap: exit 7
+node bad: sleep 0.5; exit 4
+edge rows -> tap
+END
