@@ -40,6 +40,9 @@ pub data Process {
   is_stopped: Bool = false,
   stop_cause: Size? = none,
 
+  // Whether it's gone, but its producers should run on as if it had kept reading.
+  seems_to_read: Bool = false,
+
   // Whether the runner has closed its end of each pipe.
   is_input_closed: Bool = false,
   is_output_closed: Bool = false,
@@ -187,6 +190,13 @@ fn FakeCommands.blame(edit self, failed: Size) {
 
       if is_reached { @processes[node].stop_cause = failed }
     }
+  }
+
+  lost = List
+    .filled_by(@processes.size, node => node)
+    .filter(node => node == failed or @processes[node].stop_cause == failed)
+  if lost.all(node => @plan.nodes[node].is_optional) {
+    for node in lost { @processes[node].seems_to_read = true }
   }
 }
 

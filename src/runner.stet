@@ -56,6 +56,15 @@ pub spec fn Run.has_succeeded(self, node: Int) -> Bool {
   @verdicts.get(node) is some(some(known)) and known.is_success()
 }
 
+// Whether the command has failed, or been stopped for a failure.
+spec fn Run.is_lost(self, node: Int) -> Bool {
+  @verdicts.get(node) is some(some(known)) and not known.is_success()
+}
+
+spec fn Run.has_job_failed(self, plan: Plan) -> Bool {
+  any node, planned in plan.nodes { not planned.is_optional and @is_lost(node) }
+}
+
 spec fn Run.is_stopped_by(self, node: Int, failed: Int) -> Bool {
   @verdicts.get(node) is some(some(:stopped_by(cause)))
     and cause == failed
@@ -172,7 +181,7 @@ fn Run.step(edit self, plan: Plan) {
 
   // Every ending is taken in first, since a command that has already succeeded isn't stopped.
   for failed in @collect_endings(plan) { @stop_for(plan, failed) }
-  @close_finished_pipes()
+  @close_finished_pipes(plan)
   if edit @progress is some(progress) and (progress.time_left() <= 0s or @running == 0) {
     progress.log(@relay)
   }
@@ -379,12 +388,20 @@ fn Run.stop_for(edit self, plan: Plan, failed: Size) {
 
 // Closing an input tells its command that there's no more. Closing an output that nobody wants
 // gives its command a SIGPIPE at its next write, as in a shell's pipeline.
-fn Run.close_finished_pipes(edit self) {
+fn Run.close_finished_pipes(edit self, plan: Plan) {
   // No command sees its input end early, or loses its output while a consumer wants it.
   claim before Commands.close(pipe) {
     match pipe {
       :output(node) => not (old @relay).wants_output(node)
       :input(node) => (old @relay).merges[node].is_done()
+    }
+  }
+
+  // While the job can still exit 0, a consumer's failure costs no healthy producer its output.
+  claim before Commands.close(pipe) {
+    if pipe is :output(node) and not (old self).is_lost(node) {
+      (old self).has_job_failed(plan)
+        or every place in (old @relay).outputs[node] { not (old self).is_lost(place.consumer) }
     }
   }
 

@@ -190,16 +190,16 @@ fn feeds_whoever_it_can() -> Bool {
   every node in 0..now.processes.size { awaited.has(:input(node)) == now.can_feed(node) }
 }
 
-// An input is finished once it has been sent everything, and an output once it has ended or all of
-// its consumers are gone. Each is closed before the next wait, and never sooner. The fake refuses
-// to close a stopped command's pipes at all.
+// An input is finished once it has been sent everything, and an output once it has ended or has no
+// reader. Each is closed before the next wait, and never sooner. The fake refuses to close a
+// stopped command's pipes at all.
 fn closes_just_finished_pipes() -> Bool {
   now = traffic()
   is_waiting = Commands.awaited is not none and not Commands.is_stopping
   now.plan.edges.all(edge => {
     (producer, consumer) = (now.processes[edge.from], now.processes[edge.to])
     is_output_finished = producer.is_known_ended
-      or now.plan.edges.all(out => out.from != edge.from or now.processes[out.to].is_gone())
+      or now.plan.edges.all(out => out.from != edge.from or not now.has_reader(out))
     is_input_finished = consumer.is_known_exited
       or (now.plan.edges.all(into => into.to != edge.to or now.is_finished(into))
         and not now.can_feed(edge.to))
@@ -321,6 +321,13 @@ fn expect_finished(plan: Plan, run: Run) {
     expect lines[node].ends_with(", optional") == is_optional_failure
   }
 
+  // In a job that exits 0, only consumers that succeeded have cut a producer short.
+  if report.is_success(plan, run) {
+    expect plan.edges.all(edge => {
+      not now.processes[edge.from].was_cut_off or now.has_succeeded(edge.to)
+    })
+  }
+
   expect_honest_edges(plan, run)
   expect_honest_stops(plan, run)
 }
@@ -364,7 +371,7 @@ test "so do graphs where a failure stops everything" {
 test "so do graphs with optional commands, under each rule" {
   set_time_limit(120s)
   on_failure = each(FailureRule.all)
-  var carried_on = 0, stopped_by_optional = 0
+  var carried_on = 0, stopped_by_optional = 0, ran_on = 0
   for seed in 5000..5400 {
     plan = set_up(u32(seed), :anything, :partly_optional, on_failure)
     var run = Run.new(plan)
@@ -374,9 +381,15 @@ test "so do graphs with optional commands, under each rule" {
     stopped_by_optional += Commands.processes.count(process => {
       process.stop_cause is some(failed) and plan.nodes[failed].is_optional
     })
+
+    now = traffic()
+    ran_on += plan.edges.count(edge => {
+      now.processes[edge.to].seems_to_read
+        and now.processes[edge.from].produced.size > now.arrived(edge).size + edge.bound
+    })
   }
 
-  expect carried_on > 20
+  expect carried_on > 20 and ran_on > 20
   expect on_failure is :carry_on or stopped_by_optional > 20
 }
 

@@ -45,9 +45,22 @@ fn Traffic.has_ended(self, edge: Edge) -> Bool {
     and (@plan.on_failure is :carry_on or @has_succeeded(edge.from))
 }
 
-// Once the run is over, whether the node failed by itself.
+// Whether the runner has been told that the node failed by itself.
 pub fn Traffic.has_failed(self, node: Size) -> Bool {
-  not @has_succeeded(node) and not @processes[node].is_stopped
+  @processes[node].is_known_exited and not @has_succeeded(node) and not @processes[node].is_stopped
+}
+
+// Whether the edge's consumer is running, or only seems to be. One that only seems to read is still
+// stopped by its producer's failure, or by one that stops everything.
+pub fn Traffic.has_reader(self, edge: Edge) -> Bool {
+  if not @processes[edge.to].is_gone() { return true }
+  @processes[edge.to].seems_to_read and match @plan.on_failure {
+    :carry_on => true
+    :stop_downstream => not @has_failed(edge.from)
+    :stop_all => every node, planned in @plan.nodes {
+      not @has_failed(node) or (planned.is_optional and node != edge.from)
+    }
+  }
 }
 
 // Whether a command that failed by itself feeds the node, directly or through others.
