@@ -1,13 +1,7 @@
 # Notes
 
 ## Open questions
-- **Under a stop rule, what should become of the commands that a failed optional one feeds?** The
-  job is meant to carry on without it. But rule 11 forbids ending their input, and rule 13 forbids
-  leaving them to wait. So they're stopped, as by `stop-downstream`, and the exit code is 1 unless
-  they're all optional too. Everything else runs on, even under `stop-all`.
-- **Should a command that feeds only an optional one outlive it?** Today it gets a SIGPIPE, as when
-  any last consumer exits, and that isn't a failure. That suits a filter in a side branch. But a
-  command with work of its own to finish, such as `tee FILE`, is cut short, and the job may exit 0.
+None.
 
 ## Rules that must always hold
 1. A graph with a cycle is rejected before any command starts.
@@ -36,6 +30,7 @@
     Under any rule, an optional command's failure stops no command that it doesn't feed, directly or
     through others.
 16. An `optional` line never hides the failure of a command that isn't optional.
+17. In a job that exits 0, an optional command's failure has cut short nothing that feeds it.
 
 ## Other rules
 - An edge's count is the bytes written to its consumer's pipe. If it's cut, some may have gone unread.
@@ -50,9 +45,14 @@
   limit. Of that producer's edges, the first in the file that doesn't fit is named. It needn't be
   the one that has spilled most.
 - A line merge adds a newline to a last line that lacks one. That byte isn't counted on any edge.
-- Once all of a command's consumers have exited, its output is closed. If it then dies of SIGPIPE, or
-  exits with 141, that isn't a failure. Nor is a cut edge. A SIGPIPE that comes sooner, or after the
-  command has ended its own output, is a failure.
+- Once all of a command's consumers have exited, its output is closed, unless it's to run on for a
+  failed optional one. If it then dies of SIGPIPE, or exits with 141, that isn't a failure. Nor is a
+  cut edge. Any other SIGPIPE is a failure.
+- Each optional command's failure is judged by what it stops itself. So its producers run on even if
+  another failure has already failed the job, or does so later, unless that one stops them.
+- A producer that runs on is waited for until its output ends, even if that's held by a process that
+  it left in the background. Under a stop rule, that wait ends if the producer fails, or if
+  `stop-all` stops the job.
 - `allow` goes by the shell's exit code. A shell that's killed is never allowed, but one that exits
   with 128 plus the signal that killed its program is, if that code is listed.
 - An optional command whose exit couldn't be learned has failed, and is `exit unknown, optional`.

@@ -150,9 +150,15 @@ part of its input for the whole. Both rules then act as `stop-downstream` does. 
 hasn't succeeded, so the job exits with 1 unless those commands are optional too. With `continue`
 they see their input end, so the job may exit with 0 on the part that they got.
 
-**A command that feeds only an optional one gets a SIGPIPE** if it writes after that one has exited,
-as `count` may above. As always, that isn't a failure. So don't let a command that has to finish,
-such as `tee FILE`, feed only optional ones.
+**What feeds a failed optional command runs on,** under every rule, as if that command had kept
+reading. So `count` above finishes its work, as a `tee FILE` would. The same goes for what feeds any
+optional commands that the failure stops. The edge is still reported as `cut`, and the bytes that it
+no longer carries are thrown away: they aren't counted, never spill and hold nobody back. **The
+runner waits for those producers, even endless ones,** and their own failures count.
+
+There's one exception. If the failure stops a command that isn't optional, the job has failed, and a
+producer that's left with no consumer gets a SIGPIPE, as in a shell. It also gets one if its optional
+consumer succeeds early, as `head` does.
 
 ## What's proved, and what's tested
 
@@ -195,6 +201,8 @@ Proved of failures:
 - A failure that the runner acts on stops nothing with `continue`, and every running command with
   `stop-all`. With `stop-downstream` it stops just the running commands that it feeds, directly or
   through other running ones. An optional command's failure stops just those under `stop-all` too.
+- If a command's consumer has failed or been stopped, the runner doesn't close its output before its
+  end, unless that command or one that isn't optional has failed or been stopped too.
 - A command that's stopped for a failure is sent nothing more, holds no producer back, and causes no
   spill. It stays marked as stopped, however it then exits.
 - Once the runner has begun to stop the whole run, it asks for no pipe to be closed.
@@ -203,8 +211,7 @@ Where those proofs stop:
 - They cover each read, write and close that the runner asks for, and not the processes and pipes
   that carry those out. That a read gives no more than was asked for is checked at run time.
 - They don't say what a command does once its output is closed. One that exits with an error in
-  place of a SIGPIPE, as a Python script does, has failed. So an optional command's failure can
-  still lead to the rest being stopped, unless the commands that feed only it are optional too.
+  place of a SIGPIPE, as a Python script does, has failed.
 - They don't say how soon the runner notices a signal. If the signal reaches its commands too, as it
   does when one graph runs inside another, a consumer may see its input end first.
 - Once an edge has spilled, they assume that the temporary file gives back what was written to it.
@@ -223,6 +230,8 @@ Only tested:
 - That the runner acts on each failure at once, and on nothing else, and which failure a stopped
   command's line names.
 - Marking a command as having no consumer left.
+- That the runner reads to its end the output of what feeds a failed optional command, and just when
+  it closes that instead in a job that has failed.
 - That a producer is judged to be stuck only in a circle of waits.
 - That the inputs of a line merge take turns.
 - That an edge is cut if its consumer left some of its bytes unread in the pipe.

@@ -3,6 +3,7 @@ import io
 import tasks
 import ./commands { Commands, Exit, Pipe }
 import ./deadlock
+import ./drains
 import ./plan { FailureRule, Plan }
 import ./progress { Interval, Progress }
 import ./relay { OverLimit, Relay }
@@ -56,15 +57,6 @@ pub spec fn Run.has_succeeded(self, node: Int) -> Bool {
   @verdicts.get(node) is some(some(known)) and known.is_success()
 }
 
-// Whether the command has failed, or been stopped for a failure.
-spec fn Run.is_lost(self, node: Int) -> Bool {
-  @verdicts.get(node) is some(some(known)) and not known.is_success()
-}
-
-spec fn Run.has_job_failed(self, plan: Plan) -> Bool {
-  any node, planned in plan.nodes { not planned.is_optional and @is_lost(node) }
-}
-
 spec fn Run.is_stopped_by(self, node: Int, failed: Int) -> Bool {
   @verdicts.get(node) is some(some(:stopped_by(cause)))
     and cause == failed
@@ -110,7 +102,7 @@ pub fn Run.execute(edit self, plan: Plan) {
 
 fn Run.run_to_end(edit self, plan: Plan) {
   for position, node in plan.nodes { @start(position, node) }
-  while @running > 0 {
+  while not @is_over() {
     if tasks.is_canceled() { fail Failure.interrupted }
     @step(plan) catch cause {
       if tasks.is_canceled() { fail Failure.interrupted }
@@ -122,6 +114,9 @@ fn Run.run_to_end(edit self, plan: Plan) {
     }
   }
 }
+
+// An output that's drained may outlast its command, if a process in the background writes to it.
+fn Run.is_over(self) -> Bool { @running == 0 and @open_pipes.is_empty() }
 
 // This closes no pipes, since a consumer would take that for the true end of its input, and might
 // save or send a partial result.
@@ -182,7 +177,8 @@ fn Run.step(edit self, plan: Plan) {
   // Every ending is taken in first, since a command that has already succeeded isn't stopped.
   for failed in @collect_endings(plan) { @stop_for(plan, failed) }
   @close_finished_pipes(plan)
-  if edit @progress is some(progress) and (progress.time_left() <= 0s or @running == 0) {
+  is_over = @is_over()
+  if edit @progress is some(progress) and (progress.time_left() <= 0s or is_over) {
     progress.log(@relay)
   }
 }
@@ -399,9 +395,8 @@ fn Run.close_finished_pipes(edit self, plan: Plan) {
 
   // While the job can still exit 0, a consumer's failure costs no healthy producer its output.
   claim before Commands.close(pipe) {
-    if pipe is :output(node) and not (old self).is_lost(node) {
-      (old self).has_job_failed(plan)
-        or every place in (old @relay).outputs[node] { not (old self).is_lost(place.consumer) }
+    if pipe is :output(node) {
+      drains.is_harmless_to_close(node, plan, old @relay, old @verdicts)
     }
   }
 
@@ -414,7 +409,8 @@ fn Run.close_finished_pipes(edit self, plan: Plan) {
 
   @open_pipes.retain(pipe => {
     is_finished = match pipe {
-      :output(node) => not @relay.wants_output(node)
+      :output(node) =>
+        not @relay.wants_output(node) and not drains.is_drained(node, plan, @relay, @verdicts)
       :input(node) => @relay.merges[node].is_done()
     }
 

@@ -145,7 +145,7 @@ $branch
 END
 [ -e sent ] || fail "a consumer didn't see its input end"
 
-# A filter that's left with no consumer hasn't failed.
+# A filter that's left with no consumer runs to its end.
 run 0 300000 <<'END'
 on-failure stop-all
 optional tap
@@ -157,7 +157,7 @@ edge rows -> filter
 edge filter -> tap
 edge rows -> load
 END
-expect_line 'node filter: (killed by signal 13|exit 141), after its consumers exited'
+expect_line 'node filter: exit 0'
 
 # What feeds a failed optional command runs on, under every rule.
 for rule in continue stop-downstream stop-all; do
