@@ -31,6 +31,7 @@ None.
     through others.
 16. An `optional` line never hides the failure of a command that isn't optional.
 17. In a job that exits 0, an optional command's failure has cut short nothing that feeds it.
+18. A stopped node in which nothing survives SIGTERM never goes on to save part of its input.
 
 ## Other rules
 - An edge's count is the bytes written to its consumer's pipe. If it's cut, some may have gone unread.
@@ -72,6 +73,9 @@ None.
   report, and gets no second SIGTERM.
 - A stop always begins with SIGTERM, since commands need to clean up. So a program that survives it,
   behind a pipe inside its own node, may see its input end.
+- A stop pauses a node's processes while it sends them SIGTERM, so each gets a SIGCONT too. That
+  needs Linux's /proc, and leaves out another user's processes, as under sudo, and all below them.
+  The runner waits up to a second for each round of signals to arrive, and relays nothing meanwhile.
 - If the runner dies in any other way, as by SIGKILL, its commands are killed too, but a consumer
   may see its input end first.
 - A command has exited once its shell has. What it left in the background runs on, unless a signal

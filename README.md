@@ -41,10 +41,11 @@ mistake in the graph, such as a cycle, and then nothing is started. It's 3 if th
 up, because it couldn't start a command or use the disk, or would have passed the spill limit.
 
 When the runner gives up or is interrupted, each command gets SIGTERM, and SIGKILL after 2 seconds.
-No input is closed first, so that no consumer takes part of its input for the whole. **But the
-runner can't hold open a pipe inside a node.** In `gunzip | load`, SIGTERM ends `gunzip`, so a
-`load` that survives it may see its input end, and save part of it. To avoid that, give `load` a
-node of its own.
+No input is closed first, so that no consumer takes part of its input for the whole. All of a node's
+processes get the SIGTERM at once, even under `timeout` or `setsid`, so none that it kills acts on
+another's end. **But the runner can't hold open a pipe inside a node.** In `gunzip | load`, SIGTERM
+ends `gunzip`, so a `load` that survives it may see its input end, and save part of it. To avoid
+that, give `load` a node of its own.
 
 ## The graph file
 
@@ -236,7 +237,8 @@ Only tested:
 - That the inputs of a line merge take turns.
 - That an edge is cut if its consumer left some of its bytes unread in the pipe.
 - Starting, watching and stopping real processes, and stopping on a signal, a failure or the spill
-  limit. That includes naming the edge that needed the room.
+  limit. That includes naming the edge that needed the room, and that a stop reaches all of a node's
+  processes at once.
 - Reading the graph file, accepting every graph that has no cycle, the report, the logs, and the
   code that the program really exits with.
 

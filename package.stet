@@ -2,8 +2,8 @@ stet 55 sha384:26ddffcae810c9e652173bd82c143449b901fbec22662ef3d37be99e9c436ea6b
 
 // All that this program may access. If its code needs more, stet check says what to add.
 limits src/main.stet
-  may read args
+  may read args, /proc
   may edit $TMPDIR, /tmp
   may run /bin/sh -c *
-  only src/processes may use programs
+  only src/processes, src/process_trees may use programs
   only src/processes may use exec.any_program

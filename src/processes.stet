@@ -7,9 +7,13 @@ import exec
 import net
 import tasks
 import ./commands { Commands, Ending, Exit, Pipe }
+import ./process_trees
 
 // How long a command has between SIGTERM and SIGKILL.
 const stop_grace = 2s
+
+// How many commands are sent SIGTERM side by side. Each needs an open file for a moment.
+const max_stops_at_once = 16
 
 type Ends { reader: net.Conn, writer: net.Conn }
 
@@ -19,6 +23,10 @@ pub type Processes {
   // The reading end of an input is kept too, to find out what the command left unread.
   inputs: Map<Size, Ends> = Map(),
   outputs: Map<Size, net.Conn> = Map(),
+
+  // A stop has to wait for each process, so those that are asked for are made together, at the
+  // start of the next wait.
+  to_stop: List<Size> = [],
 }
 
 pub fn Processes.new() -> Processes { Processes {} }
@@ -53,10 +61,21 @@ fn Processes.spawn(edit self, node: Size, command: Str, has_input: Bool, has_out
     :failed(cause) => fail StartFailure { reason: "{cause.error()}" }
   }
 
-  stop = exec.StopOptions { grace: stop_grace }
+  // `begin_stops` sends the SIGTERM itself, so std/children only has to send the SIGKILL.
+  stop = exec.StopOptions { signal: :cont, grace: stop_grace }
   if not @running.add(node, started, stop: stop) { panic("a node is started only once") }
   if take input is some(ends) { @inputs[node] = ends }
   if take output is some(ends) { @outputs[node] = take ends.reader }
+}
+
+fn Processes.begin_stops(edit self) {
+  nodes = replace(edit @to_stop, [])
+  shells = nodes.filter_map(node => @running.child(node))
+  tasks.uncanceled(forever, () => {
+    _ = tasks.map(shells, max_stops_at_once, shell => process_trees.terminate(shell))
+  })
+
+  for node in nodes { @running.stop(node) }
 }
 
 fn Processes.conn(self, pipe: Pipe) -> net.ConnId {
@@ -97,6 +116,7 @@ pub Processes is Commands {
   }
 
   fn wait(edit self, pipes: [Pipe]) -> Commands.wait {
+    if not @to_stop.is_empty() { @begin_stops() }
     targets: List<exec.Awaited> = pipes.map(pipe => {
       if pipe is :output(_) { :readable(@conn(pipe)) } else { :writable(@conn(pipe)) }
     })
@@ -134,7 +154,7 @@ pub Processes is Commands {
 
   fn close(self, pipe: Pipe) { Net.close(@conn(pipe)) }
 
-  fn stop(edit self, node: Size) { @running.stop(node) }
+  fn stop(edit self, node: Size) { @to_stop.push(node) }
 
   fn next_ending(edit self) -> Ending? {
     :exited(node, outcome) = (try @running.next()) else panic("std/children holds no streams")

@@ -162,8 +162,8 @@ fn Run.step(edit self, plan: Plan) {
     not may_spill or deadlock.stuck_producers(old @relay).get(node) == true
   }
 
-  // Its only files are the relay's spills, which the limit covers.
-  claim never uses files except [Spill.push, Spill.pop]
+  // The only files that it writes are the relay's spills, which the limit covers.
+  claim never uses files except [Spill.push, Spill.pop, files.read]
   claim never uses Spill.push except [Relay.push_output]
 
   is_stuck = deadlock.stuck_producers(@relay)

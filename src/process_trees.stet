@@ -1,0 +1,107 @@
+// Sends SIGTERM to all of a command's processes at once.
+//
+// The system signals one process or group at a time, so `wc` in `timeout 60 cat | wc` could see
+// `cat` die, and finish on part of its input. So they're all paused first, and go on only once each
+// has its SIGTERM waiting.
+import exec
+import io
+import tasks
+import unix { SignalKind }
+
+// How long to wait for a signal to arrive. One may never, as at the first process of a container.
+const patience = 1s
+
+// What /proc says about a process. `state` is a letter, as in ps, and the last two are sets of
+// bits.
+type Status { state: u8, parent: Int, threads: Int, pending: Int, ignored: Int }
+
+fn bit(signal: SignalKind) -> Int { 1 << (signal.number - 1) }
+
+fn Status.is_dead(self) -> Bool { @state is 'Z' | 'X' and @threads <= 1 }
+
+// A process that waits inside the system, as for a child of `vfork`, pauses before it runs again.
+fn Status.is_pausing(self) -> Bool { @state is 'R' | 'S' and (@pending & bit(:stop)) != 0 }
+
+fn Status.awaits_sigterm(self) -> Bool {
+  @state is 'T' | 't' | 'D' and ((@pending | @ignored) & bit(:term)) == 0
+}
+
+fn parse_status(text: Str) -> Status? {
+  lines = text.lines()
+  Status {
+    state: try (try field(lines, "State:")).get(0),
+    parent: try (try field(lines, "PPid:")).to_int(),
+    threads: try (try field(lines, "Threads:")).to_int(),
+    pending: try parse_signals(try field(lines, "ShdPnd:")),
+    ignored: try parse_signals(try field(lines, "SigIgn:")),
+  }
+}
+
+// This leaves out the real-time signals.
+fn parse_signals(hex: Str) -> Int? { hex.last_bytes(8).parse_digits(16) }
+
+fn field(lines: [Str], name: Str) -> Str? {
+  line = try lines.first_where(line => line.starts_with(name))
+  line.trim_prefix(name).words().first()
+}
+
+// A process can end at any moment, and reading about it then fails in several ways. One that can't
+// be seen for another reason isn't paused, but the stop still reaches it.
+fn status_of(pid: Int) -> Status? {
+  bytes = io.read("/proc/{pid}/status") catch _ { return none }
+  parse_status(bytes.utf8_lossy())
+}
+
+fn children_of(pid: Int) -> List<Int> {
+  threads = io.list_names("/proc/{pid}/task") catch _ { return [] }
+  threads.flat_map(thread => {
+    text = io.read_text("/proc/{pid}/task/{thread}/children") catch _ { "" }
+    text.words().filter_map(word => word.to_int())
+  })
+}
+
+// Returns false if the process is gone, or belongs to another user.
+fn send(pid: Int, signal: SignalKind) -> Bool { ProcessControl.signal(pid, signal) is :done }
+
+fn wait_while(pids: [Int], is_unready: fn(Status) -> Bool) {
+  deadline = Clock.monotonic() + patience
+  for pid in pids {
+    while Clock.monotonic() < deadline and status_of(pid) is some(status) and is_unready(status) {
+      _ = tasks.sleep(1ms)
+    }
+  }
+}
+
+// Returns the processes that it paused, with parents before their children. A paused parent can't
+// start another child, or notice that one is paused.
+fn pause_descendants(root: Int) -> List<Int> {
+  var paused = Set<Int>()
+  loop {
+    children = ([root] + paused.keys()).flat_map(pid => children_of(pid))
+    found = children.filter(pid => not paused.has(pid) and send(pid, :stop))
+    if found.is_empty() { return paused.keys() }
+    wait_while(found, status => status.is_pausing())
+    paused.extend(found)
+  }
+}
+
+// The shell's parent is the process that tracks its tree, and adopts the tree's orphans.
+fn tracker_of(shell: Int) -> Int? {
+  tracker = (try status_of(shell)).parent
+  if (try status_of(tracker)).parent == Process.pid() { tracker } else { none }
+}
+
+// `child` is a shell that was started as a tree.
+pub fn terminate(child: exec.ChildId) {
+  shell = Exec.pid(child)
+  paused = if tracker_of(shell) is some(tracker) { pause_descendants(tracker) } else { [] }
+
+  // A tracker whose shell has ended is already dealing with the rest.
+  if not (status_of(shell) is some(status) and status.is_dead()) {
+    _ = Exec.signal(child, :term, true)
+    wait_while(paused, status => status.awaits_sigterm())
+  }
+
+  // Children go first, since a paused group gets a SIGHUP if its parent ends.
+  for pid in reverse paused { _ = send(pid, :cont) }
+}

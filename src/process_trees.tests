@@ -1,0 +1,33 @@
+fn status(state: Str, pending: Str = "0", ignored: Str = "0", threads: Int = 1) -> Status {
+  text = """
+    Name:\tState: R
+    State:\t{state}
+    PPid:\t41
+    Threads:\t{threads}
+    SigPnd:\t0000000000000000
+    ShdPnd:\t{pending.pad_start(16, '0')}
+    SigIgn:\t{ignored.pad_start(16, '0')}
+    """
+  parse_status(text) else panic("it has every field")
+}
+
+expect status("S (sleeping)").parent == 41
+expect parse_status("") is none
+
+test "a process is pausing until it has taken its SIGSTOP" {
+  expect status(each("R (running)", "S (sleeping)"), pending: "40000").is_pausing()
+  expect not status(each("T (stopped)", "D (disk sleep)", "Z (zombie)"), "40000").is_pausing()
+  expect not status("R (running)", pending: "4000").is_pausing()
+}
+
+test "a paused process awaits SIGTERM until that's pending, unless it ignores it" {
+  expect status("T (stopped)", pending: "40000", ignored: "1000").awaits_sigterm()
+  expect not status("T (stopped)", pending: "4000").awaits_sigterm()
+  expect not status("T (stopped)", ignored: "ffffffffffffffff").awaits_sigterm()
+  expect not status(each("S (sleeping)", "Z (zombie)")).awaits_sigterm()
+}
+
+test "a process outlives its first thread" {
+  expect status("Z (zombie)").is_dead()
+  expect not status("Z (zombie)", threads: 2).is_dead()
+}
