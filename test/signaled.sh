@@ -1,0 +1,73 @@
+#!/bin/sh
+# Sends SIGTERM to the runner and to its commands too, as a service manager or an outer graph does.
+set -eu
+
+descendants() {
+  for child in $(cat /proc/"$1"/task/*/children 2> /dev/null); do
+    echo "$child"
+    descendants "$child"
+  done
+}
+
+# Runs ../job until it makes the file `ready`, and then stops it in one of these ways.
+#   manager: the runner is signaled, and straight afterward all of its descendants.
+#   late: the same, but the runner doesn't get to run until they have acted on it.
+#   nested: it's a node of an outer graph, which stops it for a failure.
+run_and_stop() {
+  if [ "$1" = nested ]; then
+    "$PROGRAM" ../outer 2> err || true
+    return
+  fi
+
+  "$PROGRAM" ../job 2> err &
+  runner=$!
+  until [ -e ready ]; do sleep 0.05; done
+  sleep 0.1
+  others=$(descendants "$runner")
+  if [ "$1" = late ]; then kill -STOP "$runner"; fi
+  kill -TERM "$runner" $others 2> /dev/null || true
+  if [ "$1" = late ]; then sleep 0.2; kill -CONT "$runner"; fi
+  wait "$runner" 2> /dev/null || true
+}
+
+cat > outer <<'END'
+on-failure stop-all
+node job: "$PROGRAM" ../job
+node bad: until [ -e ready ]; do sleep 0.05; done; sleep 0.1; exit 4
+END
+
+# Usage: check WAYS CONDITION HARM. Stops the graph on standard input 12 times in each way. The
+# condition has to hold afterward, in each run's folder.
+check() {
+  cat > job
+  rm -rf run-*
+  for way in $1; do
+    for i in $(seq 12); do
+      (mkdir "run-$way-$i"; cd "run-$way-$i"; run_and_stop "$way") &
+    done
+  done
+
+  wait
+  harmed=
+  for run in run-*; do
+    if ! (cd "$run"; grep -q 'the run was interrupted' err && eval "$2"); then
+      harmed="$harmed $run"
+    fi
+  done
+
+  [ -z "$harmed" ] || { echo "$3:$harmed"; cat job "${harmed##* }/err"; exit 1; }
+}
+
+check 'manager late' '[ ! -s saved ]' 'these saved part of their input' <<'END'
+node rows: seq 1000; sleep 30; seq 1000
+node load: trap '' TERM; : > ready; wc -l > saved
+edge rows -> load
+END
+
+# This loader ends itself before the outer graph's 2 seconds run out and the runner is killed.
+check nested '[ ! -s saved ]' 'these saved part of their input' <<'END'
+node rows: seq 1000; sleep 30; seq 1000
+node load: trap '' TERM; (until [ -e sent ]; do sleep 0.05; done; sleep 0.5; kill -9 0) & wc -l > saved
+node watch: trap ': > sent' TERM; : > ready; sleep 30 & wait
+edge rows -> load
+END
