@@ -43,6 +43,10 @@ pub data Process {
   // Whether it's gone, but its producers should run on as if it had kept reading.
   seems_to_read: Bool = false,
 
+  // Whether it was ended by the signal that the runner was sent, and its output with it.
+  is_signaled: Bool = false,
+  is_truncated: Bool = false,
+
   // Whether the runner has closed its end of each pipe.
   is_input_closed: Bool = false,
   is_output_closed: Bool = false,
@@ -62,6 +66,10 @@ pub shared type FakeCommands {
   pub processes: List<Process>,
   pub rng: random.Rng,
   pub is_stopping: Bool = false,  // Whether the runner has made a stop that no failure calls for.
+
+  // A signal comes during the runner's call with this number, and reaches its commands too.
+  pub signal_at: Size? = none,
+  pub call_count: Size = 0,
 
   // The failures that the runner has been told of since it last asked and found no more endings.
   pub new_failures: List<Size> = [],
@@ -200,6 +208,22 @@ fn FakeCommands.blame(edit self, failed: Size) {
   }
 }
 
+pub fn FakeCommands.has_signaled(self) -> Bool { @signal_at is some(at) and at <= @call_count }
+
+// The signal kills a command, makes it exit as if it had finished, or is ignored.
+fn FakeCommands.count_call(edit self) {
+  @call_count += 1
+  if @signal_at != @call_count { return }
+  exits: List<Exit?> = [:killed(15), :exited(0), none]
+  for edit process in @processes {
+    if process.exit is none and exits[@rng.below(exits.size)] is some(exit) {
+      process.is_signaled = true
+      process.is_truncated = not process.has_ended_output
+      process.exit = exit
+    }
+  }
+}
+
 fn FakeCommands.step(edit self, node: Size) -> Bool {
   is_sink = not @plan.edges.any(edge => edge.from == node)
   amount = 1 + @rng.below(8)
@@ -223,6 +247,7 @@ pub FakeCommands is Commands {
   fn wait(edit self, pipes: [Pipe]) -> Commands.wait {
     @awaited = pipes.list()
     @at_last_wait = @processes
+    @count_call()
     loop {
       var may_move = false
       for node in 0..@processes.size {
@@ -246,6 +271,7 @@ pub FakeCommands is Commands {
 
   fn read(edit self, node: Size, edit into: List<u8>, max_bytes: Size) -> Commands.read {
     @awaited = none
+    @count_call()
     edit process = @processes[node]
     if process.is_output_closed { panic("a closed output was read") }
     if process.output.is_empty() and process.is_output_over() {
@@ -262,6 +288,7 @@ pub FakeCommands is Commands {
 
   fn write(edit self, node: Size, bytes: [u8]) -> Size {
     @awaited = none
+    @count_call()
     edit process = @processes[node]
     if process.is_input_closed { panic("a closed input was written") }
     if process.is_stopped { panic("a stopped command was sent more") }
@@ -296,8 +323,12 @@ pub FakeCommands is Commands {
 
   fn next_ending(edit self) -> Ending? {
     @awaited = none
+    @count_call()
     node = @processes.find_where(process => process.has_unreported_exit()) else {
-      for failed in replace(edit @new_failures, []) { @blame(failed) }
+      for failed in replace(edit @new_failures, []) {
+        if not @has_signaled() { @blame(failed) }
+      }
+
       return none
     }
 

@@ -138,6 +138,7 @@ fn set_up(
   Commands.rng = rng
   Commands.is_stopping = false
   Commands.new_failures = []
+  Commands.call_count = 0
   plan
 }
 
@@ -534,6 +535,45 @@ test "an interruption at any moment stops every command, and ends no input early
 
     // No start begins after the interruption.
     expect Commands.processes.count(process => process.is_started) <= deadline.ms().ceil_div(10)
+  }
+
+  expect interrupted > 100
+}
+
+// No consumer or concat takes what the signal left of an output for the whole, and no producer gets
+// a SIGPIPE because the signal ended its consumer.
+fn passes_on_no_signal() -> Bool {
+  now = traffic()
+  every at, edge in now.plan.edges {
+    (producer, consumer) = (now.processes[edge.from], now.processes[edge.to])
+    has_moved_on = consumer.has_read_end
+      or (now.plan.nodes[edge.to].rule is :concat and now.plan.edges[at + 1..].any(later => {
+        later.to == edge.to and not now.arrived(later).is_empty()
+      }))
+
+    not (producer.is_truncated and has_moved_on)
+      and not (consumer.is_signaled and not consumer.is_stopped and producer.was_cut_off)
+  }
+}
+
+// The runner's task is never canceled here, since nothing limits how late that may be.
+test "a signal that reaches the commands too, at any moment, closes no pipe early" {
+  set_time_limit(120s)
+  on_failure = each(FailureRule.all)
+  var interrupted = 0
+  for seed in 6000..6300 {
+    cast: Cast = if seed % 3 == 0 { :partly_optional } else { :unruly }
+    plan = set_up(u32(seed), :anything, cast, on_failure)
+    Commands.signal_at = 1 + seed % 100
+    var run = Run.new(plan), is_interrupted = false
+    watch(:anything, () => always(passes_on_no_signal, () => run.execute(plan))) catch failure {
+      expect failure is :interrupted
+      is_interrupted = true
+    }
+
+    expect is_interrupted == Commands.has_signaled()
+    expect_clean_stop(plan, run)
+    if is_interrupted { interrupted += 1 }
   }
 
   expect interrupted > 100
