@@ -32,6 +32,8 @@ None.
 16. An `optional` line never hides the failure of a command that isn't optional.
 17. In a job that exits 0, an optional command's failure has cut short nothing that feeds it.
 18. A stopped node in which nothing survives SIGTERM never goes on to save part of its input.
+19. Once the runner has been sent SIGTERM, it ends no input early, even if its commands are sent it
+    too. The same goes for SIGINT and SIGHUP.
 
 ## Other rules
 - An edge's count is the bytes written to its consumer's pipe. If it's cut, some may have gone unread.
@@ -76,8 +78,8 @@ None.
 - A stop pauses a node's processes while it sends them SIGTERM, so each gets a SIGCONT too. That
   needs Linux's /proc, and leaves out another user's processes, as under sudo, and all below them.
   The runner waits up to a second for each round of signals to arrive, and relays nothing meanwhile.
-- If the runner dies in any other way, as by SIGKILL, its commands are killed too, but a consumer
-  may see its input end first.
+- A command that the runner's own signal ends before the runner has stopped it may be reported by
+  its exit, as `killed by signal 15`. That stops nothing as a failure would.
 - A command has exited once its shell has. What it left in the background runs on, unless a signal
   killed the shell. No failure stops that, and if it holds the command's input, it sees it end under
   any rule. A command's parent is a helper process, so `$PPID` isn't the runner.

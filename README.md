@@ -47,6 +47,12 @@ another's end. **But the runner can't hold open a pipe inside a node.** In `gunz
 ends `gunzip`, so a `load` that survives it may see its input end, and save part of it. To avoid
 that, give `load` a node of its own.
 
+No input ends early if the commands are sent the runner's signal too, as by a service manager or by
+an outer graph, so long as the runner isn't sent it last. **But a runner that's killed outright may
+still let an input end.** Its commands are killed too, but a consumer may see the end first, and save
+part of its input. That includes a graph that runs as a node of another, when the outer graph's 2
+seconds run out.
+
 ## The graph file
 
 | Line | Meaning |
@@ -207,14 +213,15 @@ Proved of failures:
 - A command that's stopped for a failure is sent nothing more, holds no producer back, and causes no
   spill. It stays marked as stopped, however it then exits.
 - Once the runner has begun to stop the whole run, it asks for no pipe to be closed.
+- After seeing an output close or a command exit, the runner ends no edge for that close, closes no
+  pipe and stops nothing for a failure, until it has been told that it hasn't been sent a signal.
 
 Where those proofs stop:
 - They cover each read, write and close that the runner asks for, and not the processes and pipes
   that carry those out. That a read gives no more than was asked for is checked at run time.
 - They don't say what a command does once its output is closed. One that exits with an error in
   place of a SIGPIPE, as a Python script does, has failed.
-- They don't say how soon the runner notices a signal. If the signal reaches its commands too, as it
-  does when one graph runs inside another, a consumer may see its input end first.
+- They don't say that the system reports a signal as soon as it's sent. That's only tested.
 - Once an edge has spilled, they assume that the temporary file gives back what was written to it.
 - A file's size is taken to be the bytes that were written to it, until the runner drops it. A write
   that fails partway isn't counted, though it was checked against the limit too, and ends the run.
@@ -247,7 +254,7 @@ before they read, close their input or output and keep running, or fail partway.
 tests check the order, the merge rules, the backpressure, when pipes close, and that an edge only
 grows past its bound in a circle of waits. Under the stop rules, they also check which commands are
 stopped and when, with some that linger or then exit 0. Other runs have optional commands, log their
-progress, are interrupted, or have a start or the disk fail. Those with a small spill limit have to
+progress, are interrupted, get a signal along with their commands, or have a start or the disk fail. Those with a small spill limit have to
 give up just where a disk of that size would fill. Scripts in test/ run the built program with real
 commands, on streams of up to 4.4 GB and graphs of up to 400 nodes and 40,000 edges. One fills the
 default limit of 8G, and is skipped unless the disk has twice that free.

@@ -30,4 +30,8 @@ pub port Commands {
   stop(node: Size)
 
   next_ending() -> Ending?
+
+  // Says at once whether the runner has been sent a signal to stop, even if that hasn't canceled
+  // its task yet.
+  check_signals() within forever -> quiet | signaled
 }

@@ -341,4 +341,8 @@ pub FakeCommands is Commands {
 
     Ending { node, exit: try process.exit, unread: process.input.size }
   }
+
+  fn check_signals(self) -> Commands.check_signals {
+    if @has_signaled() { :signaled } else { :quiet }
+  }
 }

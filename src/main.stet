@@ -5,6 +5,7 @@ import cli
 import io
 import sockets
 import system
+import unix { SignalKind }
 import ./commands { Commands }
 import ./graph_file
 import ./plan { Plan }
@@ -16,6 +17,8 @@ import ./runner { Failure, Run }
 const command_failed: u8 = 1
 const bad_graph: u8 = 2
 const runner_failed: u8 = 3
+
+const stop_signals: List<SignalKind> = [:int, :term, :hup]
 
 // How long the runner may take to stop its commands and report, after a signal.
 const stop_time = 20s
@@ -44,12 +47,17 @@ fn run_plan(plan: Plan, log_every: Interval?) -> u8 {
   // No exit code of 0 hides a run that was given up, or a command that the job needed.
   claim (result == 0) == (Run.execute returned _ and report.is_success returned true)
 
-  var run = Run.new(plan, log_every), processes = Processes.new()
+  // `until_signal` cancels the run only some time after a signal. This can be asked at any moment.
+  caught = Signals.catch(stop_signals, false, stop_time.ms())
+  signal_level = if caught is :held(level, _) { some(level) } else { none }
+
+  var run = Run.new(plan, log_every), processes = Processes.new(signal_level)
   var failure: Failure? = none
   with Commands = edit processes, Log = JsonRecords {} {
     run.execute(plan) catch e { failure = e }
   }
 
+  if signal_level is some(level) { _ = Signals.release(level, false) }
   io.print_error(report.text(plan, run))
   if failure is some(cause) {
     return report_error(runner_failed, report.describe_failure(cause))
@@ -67,7 +75,7 @@ fn main() -> u8 {
   }
 
   (exit_code, received) =
-    sockets.until_signal([:int, :term, :hup], stop_time, () => run_plan(plan, options.progress))
+    sockets.until_signal(stop_signals, stop_time, () => run_plan(plan, options.progress))
 
   // Shells expect a program to end by the signal that it received.
   if received is some(signal) { Signals.exit_with_signal(signal) }

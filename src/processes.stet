@@ -18,6 +18,7 @@ const max_stops_at_once = 16
 type Ends { reader: net.Conn, writer: net.Conn }
 
 pub type Processes {
+  signal_level: Int?,  // From `Signals.catch`, for the signals that interrupt the run.
   running: Children<Size> = Children<Size>.new(max_queued_bytes: 0),
 
   // The reading end of an input is kept too, to find out what the command left unread.
@@ -29,7 +30,7 @@ pub type Processes {
   to_stop: List<Size> = [],
 }
 
-pub fn Processes.new() -> Processes { Processes {} }
+pub fn Processes.new(signal_level: Int?) -> Processes { Processes { signal_level } }
 
 type StartFailure { reason: Text }
 
@@ -159,5 +160,15 @@ pub Processes is Commands {
   fn next_ending(edit self) -> Ending? {
     :exited(node, outcome) = (try @running.next()) else panic("std/children holds no streams")
     Ending { node, exit: exit_of(outcome), unread: @discard_input(node) }
+  }
+
+  fn check_signals(self) -> Commands.check_signals {
+    level = @signal_level else return :quiet
+    match Signals.received(level, 0) {
+      :quiet => :quiet
+      :ok(_) => :signaled
+      :timed_out | :canceled => :canceled
+      :malformed => :malformed
+    }
   }
 }

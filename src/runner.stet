@@ -107,6 +107,7 @@ fn Run.run_to_end(edit self, plan: Plan) {
     @step(plan) catch cause {
       if tasks.is_canceled() { fail Failure.interrupted }
       match cause {
+        Failure(failure) => fail failure
         io.Error(error) => fail Failure.cannot_spill(error)
         OverLimit(over) =>
           fail Failure.over_spill_limit(plan.edge_name(plan.edges[over.edge]), plan.spill_limit)
@@ -156,11 +157,19 @@ fn Run.start(edit self, position: Size, node: plan.Node) {
   if has_output { @open_pipes.push(:output(position)) }
 }
 
+spec fn is_quiet_since_endings() -> Bool {
+  after Commands.next_ending returned some(_) { Commands.check_signals returned :quiet }
+}
+
 fn Run.step(edit self, plan: Plan) {
   // A producer counts as stuck only if it was found to be when this step began.
   claim before Run.read_from(_, node, may_spill) {
     not may_spill or deadlock.stuck_producers(old @relay).get(node) == true
   }
+
+  // Nothing is closed or stopped for an exit, unless no signal had been sent once it was seen.
+  claim before Run.close_finished_pipes(_, _) { is_quiet_since_endings() }
+  claim before Run.stop_for(_, _, _) { is_quiet_since_endings() }
 
   // The only files that it writes are the relay's spills, which the limit covers.
   claim never uses files except [Spill.push, Spill.pop, files.read]
@@ -175,11 +184,28 @@ fn Run.step(edit self, plan: Plan) {
   }
 
   // Every ending is taken in first, since a command that has already succeeded isn't stopped.
-  for failed in @collect_endings(plan) { @stop_for(plan, failed) }
+  were_running = @running
+  failures = @collect_endings(plan)
+  if @running < were_running { check_for_interruption() }
+  for failed in failures { @stop_for(plan, failed) }
   @close_finished_pipes(plan)
   is_over = @is_over()
   if edit @progress is some(progress) and (progress.time_left() <= 0s or is_over) {
     progress.log(@relay)
+  }
+}
+
+// This comes between seeing an output or a command end and acting on it. If the runner's signal
+// went to that command too, the end may be early.
+fn check_for_interruption() {
+  claim if succeeds { last Commands.check_signals returned :quiet }
+
+  loop {
+    match Commands.check_signals() {
+      :quiet => return
+      :signaled | :timed_out | :canceled => fail Failure.interrupted
+      :malformed => {}
+    }
   }
 }
 
@@ -251,10 +277,16 @@ fn Run.read_from(edit self, node: Size, is_stuck: Bool) {
 
   claim before Commands.close(pipe) { pipe == :output(node) and Commands.read returned :ended }
 
+  // An output's end only counts if no signal had been sent once it was seen.
+  claim before Relay.end_output(_, _) {
+    after Commands.read returned _ { Commands.check_signals returned :quiet }
+  }
+
   @chunk.clear()
   match Commands.read(node, edit @chunk, @relay.read_limit(node, is_stuck)) {
     :ok => @relay.push_output(node, @chunk)
     :ended => {
+      check_for_interruption()
       @relay.end_output(node)
 
       // If this waited for `close_finished_pipes`, the node would count as cut off.
@@ -301,6 +333,8 @@ fn Run.write_offer(edit self, node: Size) -> Bool {
 
 // Returns the nodes that have just failed.
 fn Run.collect_endings(edit self, plan: Plan) -> List<Size> {
+  claim if Commands.next_ending returned some(_) { @running < old @running }
+
   // A merge is closed just when its command has exited.
   claim every Commands.next_ending returned answer {
     if answer is some(ending) {
