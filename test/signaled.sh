@@ -71,3 +71,12 @@ node load: trap '' TERM; (until [ -e sent ]; do sleep 0.05; done; sleep 0.5; kil
 node watch: trap ': > sent' TERM; : > ready; sleep 30 & wait
 edge rows -> load
 END
+
+cat > clean.sh <<'END'
+trap 'sleep 0.5; rm -f lock; exit 1' TERM
+touch lock ready; sleep 30 & wait
+END
+
+check 'manager late nested' '[ ! -e lock ]' "these couldn't clean up" <<'END'
+node work: sh ../clean.sh
+END
