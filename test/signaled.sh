@@ -36,13 +36,15 @@ node job: "$PROGRAM" ../job
 node bad: until [ -e ready ]; do sleep 0.05; done; sleep 0.1; exit 4
 END
 
-# Usage: check WAYS CONDITION HARM. Stops the graph on standard input 12 times in each way. The
+repeats=12
+
+# Usage: check WAYS CONDITION HARM. Stops the graph on standard input several times in each way. The
 # condition has to hold afterward, in each run's folder.
 check() {
   cat > job
   rm -rf run-*
   for way in $1; do
-    for i in $(seq 12); do
+    for i in $(seq "$repeats"); do
       (mkdir "run-$way-$i"; cd "run-$way-$i"; run_and_stop "$way") &
     done
   done
@@ -80,3 +82,58 @@ END
 check 'manager late nested' '[ ! -e lock ]' "these couldn't clean up" <<'END'
 node work: sh ../clean.sh
 END
+
+# The rest is for each way to start a process, whether the signal kills the shell or makes it exit.
+repeats=2
+cat > launchers <<'END'
+plain $work; true
+replaced exec $work
+piped $work | cat
+background exec 3<&0; $work <&3 & wait
+group timeout 60 $work; true
+session setsid -w $work; true
+orphan exec 3<&0; (setsid $work <&3 &); sleep 60
+trapped trap 'exit 1' TERM; exec 3<&0; $work <&3 & wait
+trapped-group trap 'exit 0' TERM; exec 3<&0; timeout 60 $work <&3 & wait
+END
+
+# Prints a graph that runs this script in each of those ways, between a producer and a consumer.
+graph_for() {
+  echo 'node rows: seq 1000; sleep 60'
+  echo "node watch: until [ \$(ls | grep -c pid\$) = $(wc -l < launchers) ]; do sleep 0.05; done; : > ready"
+  echo 'node sink: cat > /dev/null'
+  echo 'merge sink lines'
+  while read -r name command; do
+    echo "node $name: work='sh ../$1 $name'; $command"
+    echo "edge rows -> $name"
+    echo "edge $name -> sink"
+  done < launchers
+}
+
+# Each process gets its time, and can still write though its consumer is gone.
+cat > tidy.sh <<'END'
+trap 'trap "" TERM; sleep 0.5; [ "$1" = piped ] || echo bye; rm "$1.pid"; exit 1' TERM
+echo $$ > "$1.pid"
+while :; do sleep 0.1; done
+END
+
+is_tidy() { ! ls | grep 'pid$'; }
+graph_for tidy.sh | check 'manager late nested' is_tidy "these couldn't clean up"
+
+# One that takes too long is killed, and never sees its input end.
+cat > stubborn.sh <<'END'
+trap '' TERM
+echo $$ > "$1.pid"
+while read -r line; do :; done
+: > "$1.saved"
+END
+
+are_gone() {
+  for pid in $(cat ./*.pid); do
+    if grep -qs '^State:.[^ZX]' "/proc/$pid/status"; then return 1; fi
+  done
+
+  ! ls | grep 'saved$'
+}
+
+graph_for stubborn.sh | check 'manager late' are_gone 'these outlived the run, or saw their input end'
