@@ -32,8 +32,8 @@ None.
 16. An `optional` line never hides the failure of a command that isn't optional.
 17. In a job that exits 0, an optional command's failure has cut short nothing that feeds it.
 18. A stopped node in which nothing survives SIGTERM never goes on to save part of its input.
-19. Once the runner has been sent SIGTERM, it ends no input early, even if its commands are sent it
-    too. The same goes for SIGINT and SIGHUP.
+19. Once the runner has been sent SIGTERM, it ends no input early, and its commands get their time to
+    clean up, even if they're sent it too. The same goes for SIGINT and SIGHUP.
 
 ## Other rules
 - An edge's count is the bytes written to its consumer's pipe. If it's cut, some may have gone unread.
@@ -80,9 +80,11 @@ None.
   The runner waits up to a second for each round of signals to arrive, and relays nothing meanwhile.
 - A command that the runner's own signal ends before the runner has stopped it may be reported by
   its exit, as `killed by signal 15`. That stops nothing as a failure would.
-- A command has exited once its shell has. What it left in the background runs on, unless a signal
-  killed the shell. No failure stops that, and if it holds the command's input, it sees it end under
-  any rule. A command's parent is a helper process, so `$PPID` isn't the runner.
+- A command has exited once its shell has. What it left in the background runs on. No failure stops
+  that, and if it holds the command's input, it sees it end under any rule.
+- If a signal kills a command's shell, whoever sent it, the rest of its processes get SIGTERM one by
+  one, and SIGKILL after 2 seconds. The command has exited only once they're gone.
+- A command's parent is a helper process, so `$PPID` isn't the runner.
 - Commands share the runner's standard error, folder and environment, apart from variables that
   begin with `STET_`. They get none of its other open files. They have no controlling terminal, so
   they can't prompt for a password.

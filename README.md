@@ -47,11 +47,13 @@ another's end. **But the runner can't hold open a pipe inside a node.** In `gunz
 ends `gunzip`, so a `load` that survives it may see its input end, and save part of it. To avoid
 that, give `load` a node of its own.
 
-No input ends early if the commands are sent the runner's signal too, as by a service manager or by
-an outer graph, so long as the runner isn't sent it last. **But a runner that's killed outright may
-still let an input end.** Its commands are killed too, but a consumer may see the end first, and save
-part of its input. That includes a graph that runs as a node of another, when the outer graph's 2
-seconds run out.
+A service manager or an outer graph sends the signal to the commands too. So long as they aren't sent
+it before the runner, no input ends early, and they still get their 2 seconds. They may get SIGTERM
+a second time, so a cleanup should begin with `trap '' TERM`, or be safe to start again.
+
+**A runner that's killed outright may still let an input end.** Its commands are killed too, but a
+consumer may see the end first, and save part of its input. That includes a graph that runs as a node
+of another, when the outer graph's 2 seconds run out.
 
 ## The graph file
 

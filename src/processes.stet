@@ -53,6 +53,9 @@ fn Processes.spawn(edit self, node: Size, command: Str, has_input: Bool, has_out
     // their input is closed. This is also a new session: in a mere group of its own, a command that
     // used the terminal would be suspended forever.
     group: :tree_until_exit,
+
+    // The signal that stops the runner may kill the shell before the runner hears of either.
+    ends_group: :after(stop_grace),
   }
 
   started = exec.start(exec.any_program("/bin/sh", ["-c", "--", command]), options)
