@@ -82,6 +82,9 @@ None.
   its exit, as `killed by signal 15`. That stops nothing as a failure would.
 - A command has exited once its shell has. What it left in the background runs on. No failure stops
   that, and if it holds the command's input, it sees it end under any rule.
+- A shell that traps the runner's own signal may exit before it can be stopped. What it left in its
+  session is stopped after the other commands, with 2 seconds of its own. What it had moved out of
+  that session, as by `setsid`, runs on, and sees its input end when the runner exits.
 - If a signal kills a command's shell, whoever sent it, the rest of its processes get SIGTERM one by
   one, and SIGKILL after 2 seconds. The command has exited only once they're gone.
 - A command's parent is a helper process, so `$PPID` isn't the runner.

@@ -31,6 +31,10 @@ pub port Commands {
 
   next_ending() -> Ending?
 
+  // Lets go of the commands whose Endings have been taken. If one left a process in the background,
+  // that sees its input end, and runs on.
+  release_exited()
+
   // Says at once whether the runner has been sent a signal to stop, even if that hasn't canceled
   // its task yet.
   check_signals() within forever -> quiet | signaled

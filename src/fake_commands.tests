@@ -342,6 +342,8 @@ pub FakeCommands is Commands {
     Ending { node, exit: try process.exit, unread: process.input.size }
   }
 
+  fn release_exited(self) {}  // These commands leave nothing in the background.
+
   fn check_signals(self) -> Commands.check_signals {
     if @has_signaled() { :signaled } else { :quiet }
   }

@@ -57,6 +57,7 @@ fn run_plan(plan: Plan, log_every: Interval?) -> u8 {
     run.execute(plan) catch e { failure = e }
   }
 
+  processes.stop_leftovers()
   if signal_level is some(level) { _ = Signals.release(level, false) }
   io.print_error(report.text(plan, run))
   if failure is some(cause) {

@@ -1,8 +1,4 @@
-// Sends SIGTERM to all of a command's processes at once.
-//
-// The system signals one process or group at a time, so `wc` in `timeout 60 cat | wc` could see
-// `cat` die, and finish on part of its input. So they're all paused first, and go on only once each
-// has its SIGTERM waiting.
+// Finds a command's processes in /proc, to stop them in ways that std/children can't.
 import exec
 import io
 import tasks
@@ -13,7 +9,7 @@ const patience = 1s
 
 // What /proc says about a process. `state` is a letter, as in ps, and the last two are sets of
 // bits.
-type Status { state: u8, parent: Int, threads: Int, pending: Int, ignored: Int }
+type Status { state: u8, parent: Int, session: Int?, threads: Int, pending: Int, ignored: Int }
 
 fn bit(signal: SignalKind) -> Int { 1 << (signal.number - 1) }
 
@@ -31,6 +27,7 @@ fn parse_status(text: Str) -> Status? {
   Status {
     state: try (try field(lines, "State:")).get(0),
     parent: try (try field(lines, "PPid:")).to_int(),
+    session: field(lines, "NSsid:")?.to_int(),
     threads: try (try field(lines, "Threads:")).to_int(),
     pending: try parse_signals(try field(lines, "ShdPnd:")),
     ignored: try parse_signals(try field(lines, "SigIgn:")),
@@ -91,7 +88,11 @@ fn tracker_of(shell: Int) -> Int? {
   if (try status_of(tracker)).parent == Process.pid() { tracker } else { none }
 }
 
-// `child` is a shell that was started as a tree.
+// Sends SIGTERM to all of a tree's processes at once.
+//
+// The system signals one process or group at a time, so `wc` in `timeout 60 cat | wc` could see
+// `cat` die, and finish on part of its input. So they're all paused first, and go on only once each
+// has its SIGTERM waiting.
 pub fn terminate(child: exec.ChildId) {
   shell = Exec.pid(child)
   paused = if tracker_of(shell) is some(tracker) { pause_descendants(tracker) } else { [] }
@@ -104,4 +105,36 @@ pub fn terminate(child: exec.ChildId) {
 
   // Children go first, since a paused group gets a SIGHUP if its parent ends.
   for pid in reverse paused { _ = send(pid, :cont) }
+}
+
+// Returns the live processes in the sessions that these shells led until they exited.
+fn left_by(shells: Set<Int>) -> List<Int> {
+  names = io.list_names("/proc") catch _ { return [] }
+  names.filter_map(name => name.to_int()).filter(pid => {
+    status = status_of(pid) else return false
+
+    // A session that has a leader is a new one, which was given the same number.
+    status.session is some(leader)
+      and leader > 0
+      and shells.has(leader)
+      and status_of(leader) is none
+      and not status.is_dead()
+  })
+}
+
+// Sends SIGTERM to what's left in these shells' sessions, and SIGKILL after the grace period.
+pub fn stop_sessions(shells: [Int], grace: Duration) {
+  if shells.is_empty() { return }
+  sessions = Set.of(shells)
+  var left = left_by(sessions)
+  for pid in left { _ = send(pid, :term) }
+  deadline = Clock.monotonic() + grace
+  while not left.is_empty() and Clock.monotonic() < deadline + patience {
+    if Clock.monotonic() >= deadline {
+      for pid in left { _ = send(pid, :kill) }
+    }
+
+    _ = tasks.sleep(50ms)
+    left = left_by(sessions)
+  }
 }

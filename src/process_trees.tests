@@ -3,6 +3,7 @@ fn status(state: Str, pending: Str = "0", ignored: Str = "0", threads: Int = 1) 
     Name:\tState: R
     State:\t{state}
     PPid:\t41
+    NSsid:\t42\t1
     Threads:\t{threads}
     SigPnd:\t0000000000000000
     ShdPnd:\t{pending.pad_start(16, '0')}
@@ -11,7 +12,7 @@ fn status(state: Str, pending: Str = "0", ignored: Str = "0", threads: Int = 1) 
   parse_status(text) else panic("it has every field")
 }
 
-expect status("S (sleeping)").parent == 41
+expect status("S (sleeping)").parent == 41 and status("S (sleeping)").session == 42
 expect parse_status("") is none
 
 test "a process is pausing until it has taken its SIGSTOP" {

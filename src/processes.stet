@@ -25,6 +25,10 @@ pub type Processes {
   inputs: Map<Size, Ends> = Map(),
   outputs: Map<Size, net.Conn> = Map(),
 
+  // The process id of each command's shell, until it's released, and which of them have exited.
+  shells: Map<Size, Int> = Map(),
+  exited: List<Size> = [],
+
   // A stop has to wait for each process, so those that are asked for are made together, at the
   // start of the next wait.
   to_stop: List<Size> = [],
@@ -60,7 +64,7 @@ fn Processes.spawn(edit self, node: Size, command: Str, has_input: Bool, has_out
 
   started = exec.start(exec.any_program("/bin/sh", ["-c", "--", command]), options)
   match started {
-    :started(_) => {}
+    :started(child) => @shells[node] = Exec.pid(child)
     :not_runnable => fail StartFailure { reason: "/bin/sh can't be run" }
     :failed(cause) => fail StartFailure { reason: "{cause.error()}" }
   }
@@ -89,10 +93,15 @@ fn Processes.conn(self, pipe: Pipe) -> net.ConnId {
   }
 }
 
-// Closes the input of a command that has exited, and returns how many bytes were still in it.
-fn Processes.discard_input(edit self, node: Size) -> Int {
-  ends = @inputs.swap_remove(node) else return 0
-  Net.close(ends.writer)
+// Call this once a run is over. A shell that traps the runner's signal may have exited before it
+// could be stopped, and left processes that mustn't see their input end.
+pub fn Processes.stop_leftovers(self) {
+  tasks.uncanceled(forever, () => process_trees.stop_sessions(@shells.values(), stop_grace))
+}
+
+// Empties the input of a command that has exited, and returns how many bytes were still in it.
+fn Processes.discard_input(self, node: Size) -> Int {
+  ends = @inputs.get(node) else return 0
   var unread = List<u8>()
   while Net.read_some(ends.reader, edit unread, 1 << 20) is :ok(count) and count > 0 {}
   unread.size
@@ -162,7 +171,15 @@ pub Processes is Commands {
 
   fn next_ending(edit self) -> Ending? {
     :exited(node, outcome) = (try @running.next()) else panic("std/children holds no streams")
+    @exited.push(node)
     Ending { node, exit: exit_of(outcome), unread: @discard_input(node) }
+  }
+
+  fn release_exited(edit self) {
+    while @exited.pop() is some(node) {
+      _ = @inputs.swap_remove(node)
+      _ = @shells.swap_remove(node)
+    }
   }
 
   fn check_signals(self) -> Commands.check_signals {

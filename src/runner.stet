@@ -90,6 +90,7 @@ pub fn Run.execute(edit self, plan: Plan) {
   claim never uses Relay.mark_sent except [Run.write_offer]
   claim never uses Relay.mark_exited except [Run.collect_endings, Run.stop, Run.stop_for]
   claim never uses Commands.close except [Run.read_from, Run.close_finished_pipes]
+  claim never uses Commands.release_exited except [Run.step]
   claim never uses Run.read_from except [Run.step]
   claim never uses Relay.mark_succeeded except [Run.collect_endings]
   claim never uses Commands.stop except [Run.stop, Run.stop_for]
@@ -170,6 +171,7 @@ fn Run.step(edit self, plan: Plan) {
   // Nothing is closed or stopped for an exit, unless no signal had been sent once it was seen.
   claim before Run.close_finished_pipes(_, _) { is_quiet_since_endings() }
   claim before Run.stop_for(_, _, _) { is_quiet_since_endings() }
+  claim before Commands.release_exited() { is_quiet_since_endings() }
 
   // The only files that it writes are the relay's spills, which the limit covers.
   claim never uses files except [Spill.push, Spill.pop, files.read]
@@ -186,7 +188,11 @@ fn Run.step(edit self, plan: Plan) {
   // Every ending is taken in first, since a command that has already succeeded isn't stopped.
   were_running = @running
   failures = @collect_endings(plan)
-  if @running < were_running { check_for_interruption() }
+  if @running < were_running {
+    check_for_interruption()
+    Commands.release_exited()
+  }
+
   for failed in failures { @stop_for(plan, failed) }
   @close_finished_pipes(plan)
   is_over = @is_over()

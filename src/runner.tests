@@ -504,7 +504,7 @@ test "so does a run with any limit" (seed: u32, cast: Cast, limit: u8) {
 data Unhurried {}
 
 Unhurried is Commands {
-  forward read, write, close, stop, next_ending, check_signals
+  forward read, write, close, stop, next_ending, release_exited, check_signals
 
   fn start(self, node: Size, command: Str, has_input: Bool, has_output: Bool) -> Commands.start {
     answer = Commands.start(node, command, has_input, has_output)
@@ -593,7 +593,7 @@ test "a failure at any moment of a random run is as clean" (seed: u32, cast: Cas
 data Overloaded {}
 
 Overloaded is Commands {
-  forward start, read, write, close, stop, next_ending, check_signals
+  forward start, read, write, close, stop, next_ending, release_exited, check_signals
 
   fn wait(self, pipes: [Pipe]) -> Commands.wait {
     // Simulated commands only move during a wait, but real ones don't stop for a time limit.

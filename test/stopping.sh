@@ -92,3 +92,16 @@ expect_line "pipegraph: couldn't spill to disk: .*"
 
 sleep 0.3
 [ ! -e committed ] || fail "a consumer took partial input for the whole"
+
+# What a command left in the background before the signal sees its input end, and isn't stopped.
+cat > job <<'END'
+node rows: sleep 60
+node early: exec 3<&0; (cat <&3; : > released; until [ -e over ]; do sleep 0.1; done; : > alive) &
+node sender: until [ -e released ]; do sleep 0.1; done; kill -TERM $RUNNER; sleep 60
+edge rows -> early
+END
+run_exposed || true
+: > over
+expect_line 'node early: exit 0'
+expect_line 'node sender: stopped by the runner'
+timeout 20 sh -c 'until [ -e alive ]; do sleep 0.1; done' || fail "a background process was stopped"
