@@ -11,15 +11,16 @@ const patience = 1s
 // bits.
 type Status { state: u8, parent: Int, session: Int?, threads: Int, pending: Int, ignored: Int }
 
-fn bit(signal: SignalKind) -> Int { 1 << (signal.number - 1) }
+const sigterm_bit = 1 << (SignalKind.term.number - 1)
 
 fn Status.is_dead(self) -> Bool { @state is 'Z' | 'X' and @threads <= 1 }
 
-// A process that waits inside the system, as for a child of `vfork`, pauses before it runs again.
-fn Status.is_pausing(self) -> Bool { @state is 'R' | 'S' and (@pending & bit(:stop)) != 0 }
+fn Status.is_paused(self) -> Bool { @state is 'T' | 't' }
+
+fn Status.is_running(self) -> Bool { not @is_paused() and @state is not 'Z' | 'X' }
 
 fn Status.awaits_sigterm(self) -> Bool {
-  @state is 'T' | 't' | 'D' and ((@pending | @ignored) & bit(:term)) == 0
+  @is_paused() and ((@pending | @ignored) & sigterm_bit) == 0
 }
 
 fn parse_status(text: Str) -> Status? {
@@ -60,10 +61,12 @@ fn children_of(pid: Int) -> List<Int> {
 // Returns false if the process is gone, or belongs to another user.
 fn send(pid: Int, signal: SignalKind) -> Bool { ProcessControl.signal(pid, signal) is :done }
 
-fn wait_while(pids: [Int], is_unready: fn(Status) -> Bool) {
+fn wait_while(pids: [Int], is_unready: fn(Int, Status) -> Bool) {
   deadline = Clock.monotonic() + patience
   for pid in pids {
-    while Clock.monotonic() < deadline and status_of(pid) is some(status) and is_unready(status) {
+    while Clock.monotonic() < deadline
+        and status_of(pid) is some(status)
+        and is_unready(pid, status) {
       _ = tasks.sleep(1ms)
     }
   }
@@ -77,7 +80,9 @@ fn pause_descendants(root: Int) -> List<Int> {
     children = ([root] + paused.keys()).flat_map(pid => children_of(pid))
     found = children.filter(pid => not paused.has(pid) and send(pid, :stop))
     if found.is_empty() { return paused.keys() }
-    wait_while(found, status => status.is_pausing())
+
+    // This sends it again in case of a SIGCONT, which a service manager sends after its SIGTERM.
+    wait_while(found, (pid, status) => status.is_running() and send(pid, :stop))
     paused.extend(found)
   }
 }
@@ -100,7 +105,7 @@ pub fn terminate(child: exec.ChildId) {
   // A tracker whose shell has ended is already dealing with the rest.
   if not (status_of(shell) is some(status) and status.is_dead()) {
     _ = Exec.signal(child, :term, true)
-    wait_while(paused, status => status.awaits_sigterm())
+    wait_while(paused, (_, status) => status.awaits_sigterm())
   }
 
   // Children go first, since a paused group gets a SIGHUP if its parent ends.

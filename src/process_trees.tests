@@ -15,10 +15,9 @@ fn status(state: Str, pending: Str = "0", ignored: Str = "0", threads: Int = 1) 
 expect status("S (sleeping)").parent == 41 and status("S (sleeping)").session == 42
 expect parse_status("") is none
 
-test "a process is pausing until it has taken its SIGSTOP" {
-  expect status(each("R (running)", "S (sleeping)"), pending: "40000").is_pausing()
-  expect not status(each("T (stopped)", "D (disk sleep)", "Z (zombie)"), "40000").is_pausing()
-  expect not status("R (running)", pending: "4000").is_pausing()
+test "a process counts as running until it's seen to be paused or over" {
+  expect status(each("R (running)", "S (sleeping)", "D (disk sleep)")).is_running()
+  expect not status(each("T (stopped)", "t (tracing stop)", "Z (zombie)")).is_running()
 }
 
 test "a paused process awaits SIGTERM until that's pending, unless it ignores it" {

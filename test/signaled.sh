@@ -83,6 +83,11 @@ check 'manager late nested' '[ ! -e lock ]' "these couldn't clean up" <<'END'
 node work: sh ../clean.sh
 END
 
+# This group gets a SIGHUP if it's paused as its shell dies.
+check 'manager nested' '[ ! -e lock ]' "these couldn't clean up" <<'END'
+node work: timeout 60 sh ../clean.sh
+END
+
 # The rest is for each way to start a process, whether the signal kills the shell or makes it exit.
 repeats=2
 cat > launchers <<'END'
