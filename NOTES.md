@@ -1,7 +1,12 @@
 # Notes
 
 ## Open questions
-None.
+- **Should an endless producer keep a job waiting that has already failed for another reason?** Each
+  optional command's failure is judged by what it stops itself. So what feeds it runs on, and is
+  waited for, unless another failure stops that too.
+- **Is it acceptable that a command may get SIGTERM twice when it's sent the runner's signal too?**
+  The runner can't tell who else was sent it, and a killed shell's processes can't be given their
+  time without one more. A program that takes a second SIGTERM as "quit now" loses its cleanup.
 
 ## Rules that must always hold
 1. A graph with a cycle is rejected before any command starts.
@@ -33,7 +38,8 @@ None.
 17. In a job that exits 0, an optional command's failure has cut short nothing that feeds it.
 18. A stopped node in which nothing survives SIGTERM never goes on to save part of its input.
 19. Once the runner has been sent SIGTERM, it ends no input early, and its commands get their time to
-    clean up, even if they're sent it too. The same goes for SIGINT and SIGHUP.
+    clean up, even if they're sent it too. The same goes for SIGINT and SIGHUP. README.md gives the
+    limits.
 
 ## Other rules
 - An edge's count is the bytes written to its consumer's pipe. If it's cut, some may have gone unread.
@@ -51,8 +57,6 @@ None.
 - Once all of a command's consumers have exited, its output is closed, unless it's to run on for a
   failed optional one. If it then dies of SIGPIPE, or exits with 141, that isn't a failure. Nor is a
   cut edge. Any other SIGPIPE is a failure.
-- Each optional command's failure is judged by what it stops itself. So its producers run on even if
-  another failure has already failed the job, or does so later, unless that one stops them.
 - A producer that runs on is waited for until its output ends, even if that's held by a process that
   it left in the background. Under a stop rule, that wait ends if the producer fails, or if
   `stop-all` stops the job.

@@ -47,13 +47,15 @@ another's end. **But the runner can't hold open a pipe inside a node.** In `gunz
 ends `gunzip`, so a `load` that survives it may see its input end, and save part of it. To avoid
 that, give `load` a node of its own.
 
-A service manager or an outer graph sends the signal to the commands too. So long as they aren't sent
-it before the runner, no input ends early, and they still get their 2 seconds. They may get SIGTERM
-a second time, so a cleanup should begin with `trap '' TERM`, or be safe to start again.
+A service manager or an outer graph sends the signal to the commands too. So long as they aren't
+sent it before the runner, no input ends early, and they still get their 2 seconds. They may get
+SIGTERM more than once, so a cleanup should begin with `trap '' TERM`, or be safe to start again.
+But if a node's shell traps the signal and exits, a process that it had put in another session, as
+by `setsid`, is out of the runner's reach, and may see its input end.
 
 **A runner that's killed outright may still let an input end.** Its commands are killed too, but a
-consumer may see the end first, and save part of its input. That includes a graph that runs as a node
-of another, when the outer graph's 2 seconds run out.
+consumer may see the end first, and save part of its input. That includes a graph that runs as a
+node of another, when the outer graph's 2 seconds run out.
 
 ## The graph file
 
@@ -166,8 +168,8 @@ no longer carries are thrown away: they aren't counted, never spill and hold nob
 runner waits for those producers, even endless ones,** and their own failures count.
 
 There's one exception. If the failure stops a command that isn't optional, the job has failed, and a
-producer that's left with no consumer gets a SIGPIPE, as in a shell. It also gets one if its optional
-consumer succeeds early, as `head` does.
+producer that's left with no consumer gets a SIGPIPE, as in a shell. It also gets one if its
+optional consumer succeeds early, as `head` does.
 
 ## What's proved, and what's tested
 
@@ -215,8 +217,9 @@ Proved of failures:
 - A command that's stopped for a failure is sent nothing more, holds no producer back, and causes no
   spill. It stays marked as stopped, however it then exits.
 - Once the runner has begun to stop the whole run, it asks for no pipe to be closed.
-- After seeing an output close or a command exit, the runner ends no edge for that close, closes no
-  pipe and stops nothing for a failure, until it has been told that it hasn't been sent a signal.
+- The runner passes on the end of an output only if, after seeing it, it has been told that it
+  hasn't been sent a signal. So it is with the pipes that it closes for a command's exit, and the
+  commands that it stops for a failure.
 
 Where those proofs stop:
 - They cover each read, write and close that the runner asks for, and not the processes and pipes
@@ -246,8 +249,8 @@ Only tested:
 - That the inputs of a line merge take turns.
 - That an edge is cut if its consumer left some of its bytes unread in the pipe.
 - Starting, watching and stopping real processes, and stopping on a signal, a failure or the spill
-  limit. That includes naming the edge that needed the room, and that a stop reaches all of a node's
-  processes at once.
+  limit. That includes naming the edge that needed the room, that a stop reaches all of a node's
+  processes at once, and that they get their 2 seconds.
 - Reading the graph file, accepting every graph that has no cycle, the report, the logs, and the
   code that the program really exits with.
 
@@ -256,7 +259,8 @@ before they read, close their input or output and keep running, or fail partway.
 tests check the order, the merge rules, the backpressure, when pipes close, and that an edge only
 grows past its bound in a circle of waits. Under the stop rules, they also check which commands are
 stopped and when, with some that linger or then exit 0. Other runs have optional commands, log their
-progress, are interrupted, get a signal along with their commands, or have a start or the disk fail. Those with a small spill limit have to
-give up just where a disk of that size would fill. Scripts in test/ run the built program with real
-commands, on streams of up to 4.4 GB and graphs of up to 400 nodes and 40,000 edges. One fills the
-default limit of 8G, and is skipped unless the disk has twice that free.
+progress, are interrupted, get a signal along with their commands, or have a start or the disk fail.
+Those with a small spill limit have to give up just where a disk of that size would fill. Scripts in
+test/ run the built program with real commands, on streams of up to 4.4 GB and graphs of up to 400
+nodes and 40,000 edges. One fills the default limit of 8G, and is skipped unless the disk has twice
+that free.
