@@ -37,9 +37,9 @@
 16. An `optional` line never hides the failure of a command that isn't optional.
 17. In a job that exits 0, an optional command's failure has cut short nothing that feeds it.
 18. A stopped node in which nothing survives SIGTERM never goes on to save part of its input.
-19. Once the runner has been sent SIGTERM, it ends no input early, and its commands get their time to
-    clean up, even if they're sent it too. The same goes for SIGINT and SIGHUP. README.md gives the
-    limits.
+19. Once the runner has been sent SIGTERM, it ends no input early, and its commands get their time
+    to clean up, even if they're sent it too. The same goes for SIGINT and SIGHUP. README.md gives
+    the limits.
 
 ## Other rules
 - An edge's count is the bytes written to its consumer's pipe. If it's cut, some may have gone unread.
@@ -86,9 +86,9 @@
   its exit, as `killed by signal 15`. That stops nothing as a failure would.
 - A command has exited once its shell has. What it left in the background runs on. No failure stops
   that, and if it holds the command's input, it sees it end under any rule.
-- A shell that traps the runner's own signal may exit before it can be stopped. What it left in its
-  session is stopped after the other commands, with 2 seconds of its own. What it had moved out of
-  that session, as by `setsid`, runs on, and sees its input end when the runner exits.
+- When the runner is interrupted or gives up, it may find that a shell has just exited, as one that
+  traps the same signal does. What that left in its session is stopped after the other commands,
+  with 2 seconds of its own.
 - If a signal kills a command's shell, whoever sent it, the rest of its processes get SIGTERM one by
   one, and SIGKILL after 2 seconds. The command has exited only once they're gone.
 - A command's parent is a helper process, so `$PPID` isn't the runner.

@@ -67,9 +67,10 @@ edge rows -> load
 END
 
 # This loader ends itself before the outer graph's 2 seconds run out and the runner is killed.
+echo 'until [ -e sent ]; do sleep 0.05; done; sleep 0.5; kill -9 0' > quit.sh
 check nested '[ ! -s saved ]' 'these saved part of their input' <<'END'
 node rows: seq 1000; sleep 30; seq 1000
-node load: trap '' TERM; (until [ -e sent ]; do sleep 0.05; done; sleep 0.5; kill -9 0) & wc -l > saved
+node load: trap '' TERM; sh ../quit.sh & wc -l > saved
 node watch: trap ': > sent' TERM; : > ready; sleep 30 & wait
 edge rows -> load
 END
@@ -105,7 +106,8 @@ END
 # Prints a graph that runs this script in each of those ways, between a producer and a consumer.
 graph_for() {
   echo 'node rows: seq 1000; sleep 60'
-  echo "node watch: until [ \$(ls | grep -c pid\$) = $(wc -l < launchers) ]; do sleep 0.05; done; : > ready"
+  count=$(wc -l < launchers)
+  echo "node watch: until [ \$(ls | grep -c pid\$) = $count ]; do sleep 0.05; done; : > ready"
   echo 'node sink: cat > /dev/null'
   echo 'merge sink lines'
   while read -r name command; do
@@ -141,4 +143,4 @@ are_gone() {
   ! ls | grep 'saved$'
 }
 
-graph_for stubborn.sh | check 'manager late' are_gone 'these outlived the run, or saw their input end'
+graph_for stubborn.sh | check 'manager late' are_gone 'these ran on, or saw their input end'
