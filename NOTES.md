@@ -1,13 +1,5 @@
 # Notes
 
-## Open questions
-- **Should an endless producer keep a job waiting that has already failed for another reason?** Each
-  optional command's failure is judged by what it stops itself. So what feeds it runs on, and is
-  waited for, unless another failure stops that too.
-- **Is it acceptable that a command may get SIGTERM twice when it's sent the runner's signal too?**
-  The runner can't tell who else was sent it, and a killed shell's processes can't be given their
-  time without one more. A program that takes a second SIGTERM as "quit now" loses its cleanup.
-
 ## Rules that must always hold
 1. A graph with a cycle is rejected before any command starts.
 2. A consumer gets all of its producer's bytes, in order, unless it exits or is stopped first. Then

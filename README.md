@@ -165,7 +165,8 @@ they see their input end, so the job may exit with 0 on the part that they got.
 reading. So `count` above finishes its work, as a `tee FILE` would. The same goes for what feeds any
 optional commands that the failure stops. The edge is still reported as `cut`, and the bytes that it
 no longer carries are thrown away: they aren't counted, never spill and hold nobody back. **The
-runner waits for those producers, even endless ones,** and their own failures count.
+runner waits for those producers, even endless ones,** and their own failures count. It waits even
+if the job has failed for another reason, unless that failure stops them.
 
 There's one exception. If the failure stops a command that isn't optional, the job has failed, and a
 producer that's left with no consumer gets a SIGPIPE, as in a shell. It also gets one if its
