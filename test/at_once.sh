@@ -1,9 +1,7 @@
 #!/bin/sh
 # However a node's processes are spread over groups and sessions, a stop reaches them all at once.
 # None of them acts on another's end, and each gets one SIGTERM and its time to clean up.
-set -eu
-
-fail() { echo "$1"; cat job err; exit 1; }
+. "$(dirname "$0")/helpers.sh"
 
 # Usage: sh ready NAME PROGRAM ARGUMENTS
 cat > ready <<'END'
@@ -61,9 +59,7 @@ await="until [ \$(ls | grep -cF .ready) = $count ]; do sleep 0.1; done"
 check() {
   rm -f ./*.ready ./*.cleaned
   { echo "on-failure $2"; echo "node rows: seq 1000; $await; $3"; cat nodes; } > job
-  code=0
-  timeout 60 sh -c 'RUNNER=$$ exec "$PROGRAM" job' 2> err || code=$?
-  [ "$code" = "$1" ] || fail "expected exit code $1, but got $code"
+  run_job "$1"
 
   saved=$(find . -name '*.saved' -size +0)
   [ -z "$saved" ] || fail "these saved part of their input: $(echo $saved)"

@@ -1,13 +1,13 @@
 #!/bin/sh
 # A graph that would spill forever gives up at 8G, if it sets no limit of its own.
-set -eu
+. "$(dirname "$0")/helpers.sh"
+time_limit=600
+export TMPDIR="$PWD"
 
 if [ "$(df -Pk . | awk 'NR == 2 { print $4 }')" -lt $((16 << 20)) ]; then
   echo "it needs 16 GiB of free disk, to fill half" > "$SKIP_FILE"
   exit 0
 fi
-
-fail() { echo "$1"; cat err; exit 1; }
 
 # `yes` never reads, so the count never comes.
 cat > job <<'END'
@@ -24,9 +24,7 @@ END
 
 # The system refuses a file of over 8G, so a runner that passes its limit can't fill the disk.
 ulimit -f $(((8 << 30) / 512))
-code=0
-TMPDIR=$PWD timeout 600 "$PROGRAM" job > out 2> err || code=$?
-[ "$code" = 3 ] || fail "expected exit code 3, but got $code"
+run_job 3
 expected='pipegraph: edge noisy -> first needs more than the spill limit of 8589934592 bytes'
 [ "$(tail -n 1 err)" = "$expected" ] || fail "expected '$expected'"
 [ ! -s out ] || fail "the merge passed over the count"

@@ -1,10 +1,7 @@
 #!/bin/sh
 # However a command starts a process, and whatever stops the run, that process is gone by the time
 # the runner exits, and never saw its input end.
-set -eu
-
-fail() { echo "$1"; cat job err; exit 1; }
-is_running() { grep -qs '^State:.[^ZX]' "/proc/$1/status"; }
+. "$(dirname "$0")/helpers.sh"
 
 # Usage: sh loader NAME obeys|ignores
 cat > loader <<'END'
@@ -14,22 +11,13 @@ while read -r line; do :; done
 : > "$1.committed"
 END
 
-# Each line is a name, and a way to start $load on the command's own input.
-cat > launchers <<'END'
-plain $load; true
-piped $load | cat
-background exec 3<&0; $load <&3 & wait
-group timeout 60 $load; true
-session setsid -w $load; true
-orphan exec 3<&0; (setsid $load <&3 &); sleep 60
-END
-
+launchers > launchers
 names=
 while read -r launcher command; do
   for manner in obeys ignores; do
     name=$launcher-$manner
     names="$names $name"
-    echo "node $name: load='sh loader $name $manner'; $command"
+    echo "node $name: work='sh loader $name $manner'; $command"
     echo "edge rows -> $name"
   done
 done < launchers > loaders
@@ -42,9 +30,7 @@ await_loaders="for name in $names; do until [ -s \$name.pid ]; do sleep 0.1; don
 check_stop() {
   rm -f ./*.pid
   { echo "node rows: $rows"; cat loaders -; } > job
-  code=0
-  TMPDIR="${2:-$PWD/missing}" timeout 60 sh -c 'RUNNER=$$ exec "$PROGRAM" job' 2> err || code=$?
-  [ "$code" = "$1" ] || fail "expected exit code $1, but got $code"
+  (export TMPDIR="${2:-$PWD/missing}"; run_job "$1")
 
   survivors=
   for name in $names; do

@@ -1,16 +1,14 @@
 #!/bin/sh
 # Runs diamonds that no buffer of a fixed size could hold, through the built program.
-set -eu
+. "$(dirname "$0")/helpers.sh"
+time_limit=100
 
 mkdir spills
 export TMPDIR="$PWD/spills"
 
-fail() { echo "$1"; cat job err; exit 1; }
-run() { cat > job; timeout 100 "$PROGRAM" job > out 2> err || fail "the run failed"; }
-
 # The merge needs all of one branch before any of the other.
 seq 3000000 > numbers
-run <<'END'
+run 0 <<'END'
 node numbers: cat numbers
 node count: wc -l
 node body: cat
@@ -22,7 +20,7 @@ edge body -> all
 merge all concat
 END
 { echo 3000000; cat numbers; } | cmp - out
-grep -qx 'edge body -> all: 22888896 bytes, [0-9]* spilled to disk' err || fail "no spill"
+expect_line 'edge body -> all: 22888896 bytes, [0-9]+ spilled to disk'
 [ "$(grep -c spilled err)" = 1 ] || fail "only one edge has to spill"
 
 # Three branches send lines of 1 MB, one of them twice as many. No file may grow past 20 MB, so the
@@ -30,7 +28,7 @@ grep -qx 'edge body -> all: 22888896 bytes, [0-9]* spilled to disk' err || fail 
 { head -c 1000000 /dev/zero | tr '\0' x; echo; } > line
 (
   ulimit -f 40000
-  run <<'END'
+  run 0 <<'END'
 node lines: for i in $(seq 60); do cat line; done
 node a: tr x a
 node b: tr x b
@@ -48,7 +46,7 @@ END
 printf '%7d %s 1000000 1\n' 60 a 60 b 120 c | diff - out
 
 # A branch that's only slow holds the producer back, and nothing spills.
-run <<'END'
+run 0 <<'END'
 node numbers: cat numbers; touch produced
 node slow: sleep 1; if [ -e produced ]; then exit 1; fi; cat
 node fast: cat
@@ -64,7 +62,7 @@ if grep -q spilled err; then fail "a slow branch spilled"; fi
 
 # This circle ends once `header` has its megabyte. From then on the merge is only slow, so the other
 # 22 MB have to wait for it, and not on disk.
-run <<'END'
+run 0 <<'END'
 node numbers: cat numbers
 node header: head -c 1000000 | wc -c
 node body: cat

@@ -1,19 +1,7 @@
 #!/bin/sh
 # Runs graphs whose commands fail through the built program.
-set -eu
-
-fail() { echo "$1"; cat job err; exit 1; }
-expect_line() { grep -qxE -- "$1" err || fail "expected '$1'"; }
-
-# Runs the graph on standard input, and checks its exit code and its output. A command can signal
-# the runner, whose process id is in $RUNNER.
-run() {
-  cat > job
-  code=0
-  timeout 20 sh -c 'RUNNER=$$ exec "$PROGRAM" job' > out 2> err || code=$?
-  [ "$code" = "$1" ] || fail "expected exit code $1, but got $code"
-  [ "$(cat out)" = "$2" ] || fail "expected the output '$2', but got '$(cat out)'"
-}
+. "$(dirname "$0")/helpers.sh"
+time_limit=20
 
 # An exit code can be allowed, but a signal can't.
 run 1 '' <<'END'

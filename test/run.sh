@@ -1,24 +1,12 @@
 #!/bin/sh
-# Runs the built program, $PROGRAM, in an empty folder.
-set -eu
-
-# Runs the graph on standard input, and checks the exit code. What it prints goes in out and err.
-run() {
-  cat > job
-  code=0
-  timeout 60 "$PROGRAM" job > out 2> err || code=$?
-  [ "$code" = "$1" ] || { echo "expected exit code $1, but got $code:"; cat job err; exit 1; }
-}
-
-expect_line() {
-  grep -qxE -- "$2" "$1" || { echo "expected '$2' in $1, but got:"; cat "$1"; exit 1; }
-}
+# Runs ordinary graphs, and some with mistakes, through the built program.
+. "$(dirname "$0")/helpers.sh"
 
 run 2 <<'END'
 node a: touch started
 edge a -> b
 END
-expect_line err "pipegraph: line 2: there's no node named b"
+expect_line "pipegraph: line 2: there's no node named b"
 [ ! -e started ]
 
 run 2 <<'END'
@@ -29,7 +17,7 @@ edge a -> b
 edge b -> c
 edge c -> b
 END
-expect_line err 'pipegraph: the graph has a cycle: b -> c -> b'
+expect_line 'pipegraph: the graph has a cycle: b -> c -> b'
 [ ! -e started ]
 
 # A split gives each consumer everything.
@@ -71,8 +59,8 @@ edge endless -> middle
 edge middle -> first
 END
 echo y | cmp - out
-expect_line err 'node endless: (killed by signal 13|exit 141), after its consumers exited'
-expect_line err 'edge endless -> middle: [0-9]+ bytes, cut'
+expect_line 'node endless: (killed by signal 13|exit 141), after its consumers exited'
+expect_line 'edge endless -> middle: [0-9]+ bytes, cut'
 
 # One consumer's exit doesn't disturb another.
 run 0 <<'END'
@@ -83,8 +71,8 @@ edge numbers -> first
 edge numbers -> all
 END
 cmp numbers out
-expect_line err 'edge numbers -> first: [0-9]+ bytes, cut'
-expect_line err 'edge numbers -> all: 1288895 bytes'
+expect_line 'edge numbers -> first: [0-9]+ bytes, cut'
+expect_line 'edge numbers -> all: 1288895 bytes'
 
 # Bytes that fit in the consumer's pipe haven't arrived unless it reads them.
 run 0 <<'END'
@@ -92,14 +80,14 @@ node greeting: echo hello
 node deaf: sleep 1
 edge greeting -> deaf
 END
-expect_line err 'edge greeting -> deaf: 6 bytes, cut'
+expect_line 'edge greeting -> deaf: 6 bytes, cut'
 
 run 1 <<'END'
 node missing: no-such-program
 node killed: kill -9 $$
 END
-expect_line err 'node missing: exit 127'
-expect_line err 'node killed: killed by signal 9'
+expect_line 'node missing: exit 127'
+expect_line 'node killed: killed by signal 9'
 
 # A diamond with a slow branch, whose lines meet again whole and in order.
 run 0 <<'END'
@@ -117,16 +105,15 @@ END
 sed -n 's/^slow //p' out | cmp - numbers
 sed -n 's/^fast //p' out | cmp - numbers
 [ "$(wc -l < out)" = 400000 ]
-expect_line err 'edge fast -> both: 2288895 bytes'
+expect_line 'edge fast -> both: 2288895 bytes'
 
 # A command shares the runner's standard error and environment, and doesn't get its input.
 echo 'node curious: cat; echo "$GREETING" >&2' > job
-GREETING=hello timeout 60 "$PROGRAM" job < numbers > out 2> err
+export GREETING=hello
+run_job 0 < numbers
 [ ! -s out ]
-expect_line err hello
+expect_line hello
 
 # A command keeps a space at the end of its line.
-printf 'node rows: echo "ann 42"\nnode ages: cut -f2 -d\\ \nedge rows -> ages\n' | run 0
-expect_line out 42
-printf 'node rows: echo a,b\r\nnode spaced: tr , \\ \r\nedge rows -> spaced\r\n' | run 0
-expect_line out 'a b'
+printf 'node rows: echo "ann 42"\nnode ages: cut -f2 -d\\ \nedge rows -> ages\n' | run 0 42
+printf 'node rows: echo a,b\r\nnode spaced: tr , \\ \r\nedge rows -> spaced\r\n' | run 0 'a b'

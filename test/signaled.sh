@@ -1,6 +1,6 @@
 #!/bin/sh
 # Sends SIGTERM to the runner and to its commands too, as a service manager or an outer graph does.
-set -eu
+. "$(dirname "$0")/helpers.sh"
 
 descendants() {
   for child in $(cat /proc/"$1"/task/*/children 2> /dev/null); do
@@ -91,30 +91,19 @@ END
 
 # The rest is for each way to start a process, whether the signal kills the shell or makes it exit.
 repeats=2
-cat > launchers <<'END'
-plain $work; true
-replaced exec $work
-piped $work | cat
-background exec 3<&0; $work <&3 & wait
-group timeout 60 $work; true
-session setsid -w $work; true
-orphan exec 3<&0; (setsid $work <&3 &); sleep 60
-trapped trap 'exit 1' TERM; exec 3<&0; $work <&3 & wait
-trapped-group trap 'exit 0' TERM; exec 3<&0; timeout 60 $work <&3 & wait
-END
 
 # Prints a graph that runs this script in each of those ways, between a producer and a consumer.
 graph_for() {
   echo 'node rows: seq 1000; sleep 60'
-  count=$(wc -l < launchers)
+  count=$(launchers | wc -l)
   echo "node watch: until [ \$(ls | grep -c pid\$) = $count ]; do sleep 0.05; done; : > ready"
   echo 'node sink: cat > /dev/null'
   echo 'merge sink lines'
-  while read -r name command; do
+  launchers | while read -r name command; do
     echo "node $name: work='sh ../$1 $name'; $command"
     echo "edge rows -> $name"
     echo "edge $name -> sink"
-  done < launchers
+  done
 }
 
 # Each process gets its time, and can still write though its consumer is gone.
@@ -137,7 +126,7 @@ END
 
 are_gone() {
   for pid in $(cat ./*.pid); do
-    if grep -qs '^State:.[^ZX]' "/proc/$pid/status"; then return 1; fi
+    if is_running "$pid"; then return 1; fi
   done
 
   ! ls | grep 'saved$'

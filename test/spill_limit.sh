@@ -1,21 +1,9 @@
 #!/bin/sh
 # Runs graphs that set a spill limit through the built program.
-set -eu
+. "$(dirname "$0")/helpers.sh"
 
 mkdir spills
 export TMPDIR="$PWD/spills"
-
-fail() { echo "$1"; cat job err; exit 1; }
-expect_line() { grep -qxE -- "$1" err || fail "expected '$1'"; }
-
-# Runs the graph on standard input, and checks its exit code and its output.
-run() {
-  cat > job
-  code=0
-  timeout 60 "$PROGRAM" job > out 2> err || code=$?
-  [ "$code" = "$1" ] || fail "expected exit code $1, but got $code"
-  [ "$(cat out)" = "$2" ] || fail "expected the output '$2', but got '$(cat out)'"
-}
 
 # Usage: expect_over_limit EDGE LIMIT
 expect_over_limit() {

@@ -1,12 +1,6 @@
 #!/bin/sh
 # Stops the built program partway through a run.
-set -eu
-
-fail() { echo "$1"; cat err; exit 1; }
-expect_line() { grep -qxE -- "$1" err || fail "expected '$1'"; }
-
-# Runs the job with the runner's process id in $RUNNER, so that a command can signal it.
-run_exposed() { timeout 60 sh -c 'RUNNER=$$ exec "$PROGRAM" job' 2> err; }
+. "$(dirname "$0")/helpers.sh"
 
 # The runner is always busy here. Its consumer ignores SIGTERM, and would commit if its input ended.
 cat > job <<'END'
@@ -55,9 +49,7 @@ sleep 0.3
 # ignore SIGINT, so here a command sends the signal.
 for pair in INT:130 HUP:129; do
   printf 'node sender: kill -%s $RUNNER; sleep 60\n' "${pair%:*}" > job
-  code=0
-  run_exposed || code=$?
-  [ "$code" = "${pair#*:}" ] || fail "expected exit code ${pair#*:}, but got $code"
+  run_job "${pair#*:}"
   expect_line 'node sender: stopped by the runner'
 done
 
@@ -68,9 +60,7 @@ done
   for i in $(seq 100); do echo "node n$i: echo n$i >> started; exec sleep 60"; done
 } > job
 : > started
-code=0
-run_exposed || code=$?
-[ "$code" = 143 ] || fail "expected exit code 143, but got $code"
+run_job 143
 while read -r name; do expect_line "node $name: stopped by the runner"; done < started
 
 # This diamond has to spill, and has nowhere to do it.
@@ -85,9 +75,7 @@ edge first -> loader
 edge second -> loader
 merge loader concat
 END
-code=0
-TMPDIR="$PWD/missing" timeout 60 "$PROGRAM" job 2> err || code=$?
-[ "$code" = 3 ] || fail "expected exit code 3, but got $code"
+(export TMPDIR="$PWD/missing"; run_job 3)
 expect_line "pipegraph: couldn't spill to disk: .*"
 
 sleep 0.3
@@ -100,7 +88,7 @@ node early: exec 3<&0; (cat <&3; : > released; until [ -e over ]; do sleep 0.1; 
 node sender: until [ -e released ]; do sleep 0.1; done; kill -TERM $RUNNER; sleep 60
 edge rows -> early
 END
-run_exposed || true
+run_job 143
 : > over
 expect_line 'node early: exit 0'
 expect_line 'node sender: stopped by the runner'

@@ -1,17 +1,6 @@
 #!/bin/sh
 # Runs commands that write before they read, close a pipe and keep running, or fail partway.
-set -eu
-
-fail() { echo "$1"; cat job err; exit 1; }
-expect_line() { grep -qxE -- "$1" err || fail "expected '$1'"; }
-
-# Runs the graph on standard input, and checks the exit code. What it prints goes in out and err.
-run() {
-  cat > job
-  code=0
-  timeout 60 "$PROGRAM" job > out 2> err || code=$?
-  [ "$code" = "$1" ] || fail "expected exit code $1, but got $code"
-}
+. "$(dirname "$0")/helpers.sh"
 
 seq 300000 > numbers
 

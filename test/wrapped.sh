@@ -1,6 +1,6 @@
 #!/bin/sh
 # Stops many loaders that use `timeout`, on a busy machine. None may save part of its input.
-set -eu
+. "$(dirname "$0")/helpers.sh"
 
 # Usage: check COMMAND
 check() {
