@@ -14,15 +14,15 @@ for _ in 1 2 3 4 5 6 7 8; do setsid sleep 60 & done
 exec "$@"
 END
 
-# Usage: sh tidy NAME. A second SIGTERM would cut its cleaning short.
-cat > tidy <<'END'
+# Usage: sh fragile NAME. It cleans up, but a second SIGTERM would cut that short.
+cat > fragile <<'END'
 trap 'trap - TERM; sleep 0.3; : > "$1.cleaned"; exit 1' TERM
 : > "$1.ready"
 while :; do sleep 0.1; done
 END
 
-# `timeout` sends SIGTERM on to its own group, so this is `tidy` for a process under that.
-cat > stubborn <<'END'
+# `timeout` sends SIGTERM on to its own group, so this one ignores a second as it cleans up.
+cat > tidy <<'END'
 trap 'trap "" TERM; sleep 0.3; : > "$1.cleaned"; exit 1' TERM
 : > "$1.ready"
 while :; do sleep 0.1; done
@@ -46,11 +46,11 @@ for source in cat 'sleep 60'; do
     done
   done
 
-  add 'sh tidy $n-tidy; true'
-  add 'setsid -w sh tidy $n-tidy; true'
-  add '(setsid sh tidy $n-tidy &); sleep 60'
-  add 'timeout 60 sh stubborn $n-tidy; true'
-  add 'timeout 60 timeout 60 sh stubborn $n-tidy; true'
+  add 'sh fragile $n-tidy; true'
+  add 'setsid -w sh fragile $n-tidy; true'
+  add '(setsid sh fragile $n-tidy &); sleep 60'
+  add 'timeout 60 sh tidy $n-tidy; true'
+  add 'timeout 60 timeout 60 sh tidy $n-tidy; true'
 done > nodes
 
 await="until [ \$(ls | grep -cF .ready) = $count ]; do sleep 0.1; done"

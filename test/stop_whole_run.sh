@@ -1,5 +1,5 @@
 #!/bin/sh
-# Stops the built program partway through a run.
+# Signals the runner alone, or makes it give up, and checks how the run ends and what it reports.
 . "$(dirname "$0")/helpers.sh"
 
 # The runner is always busy here. Its consumer ignores SIGTERM, and would commit if its input ended.
