@@ -130,7 +130,7 @@ test "a mistake in an `allow` line is explained" {
   code = each("0", "256", "-1", "+1", "1,2", "KILL", "99999999999999999999")
   expect complaint("\nallow a 1 {code}") == "2: {code} isn't an exit code from 1 to 255"
   expect complaint(each("allow", "allow a")) == "1: expected `allow NODE CODE ...`"
-  expect complaint("allow a 1\nallow a 2") == "2: a already has an `allow` line"
+  expect complaint("allow a 1\nallow a {each(2, 256)}") == "2: a already has an `allow` line"
   expect complaint(three_nodes + "allow d 1") == "4: there's no node named d"
 }
 
@@ -139,6 +139,12 @@ test "a mistake in an `optional` line is explained" {
     == "4: expected `optional NODE`"
   expect complaint("optional a\n{three_nodes}optional a") == "5: a already has an `optional` line"
   expect complaint(three_nodes + "optional d") == "4: there's no node named d"
+}
+
+test "unknown names are looked for in `merge` lines, then `allow` lines, then `optional` ones" {
+  expect complaint("optional x\nallow y 1\nmerge z lines\nnode a: x")
+    == "3: there's no node named z"
+  expect complaint("optional x\nallow y 1\nnode a: x") == "2: there's no node named y"
 }
 
 test "a cycle is named" {

@@ -3,6 +3,16 @@
 . "$(dirname "$0")/helpers.sh"
 time_limit=20
 
+# By default a failure stops nothing.
+run 1 1 <<'END'
+node rows: printf x; exit 4
+node count: wc -c
+edge rows -> count
+END
+expect_line 'node rows: exit 4'
+expect_line 'node count: exit 0'
+expect_line 'edge rows -> count: 1 byte'
+
 # An exit code can be allowed, but a signal can't.
 run 1 '' <<'END'
 allow find 1
@@ -88,6 +98,16 @@ END
 [ -e cleaned ] || fail "a stopped command couldn't clean up"
 expect_line 'node tidy: stopped because bad failed'
 expect_line 'node endless: (killed by signal 13|exit 141), after its consumers exited'
+
+# A stopped shell gets to clean up, and the pipeline inside it doesn't finish on part of its input.
+run 1 cleaned <<'END'
+on-failure stop-downstream
+node rows: seq 1000; until [ -e loading ]; do sleep 0.1; done; exit 4
+node load: trap 'sleep 0.5; echo cleaned; exit 0' TERM; timeout 60 cat | (touch loading; wc -l)
+edge rows -> load
+END
+expect_line 'node rows: exit 4'
+expect_line 'node load: stopped because rows failed'
 
 # The SIGKILL comes even while the runner is kept busy. The stream ends only after it.
 run 1 '' <<'END'

@@ -9,6 +9,15 @@ END
 expect_line "pipegraph: line 2: there's no node named b"
 [ ! -e started ]
 
+run 2 '' <<'END'
+node a: echo started
+node b: cat
+node c: cat
+edge b -> c
+edge c -> b
+END
+expect_line 'pipegraph: the graph has a cycle: b -> c -> b'
+
 run 2 <<'END'
 node a: touch started
 node b: cat
@@ -50,7 +59,42 @@ merge all concat
 END
 { echo header; cat numbers; } | cmp - out
 
+# It adds nothing between its inputs.
+run 0 "n=$(seq 3)" <<'END'
+node body: seq 3
+node header: sleep 0.3; printf 'n='
+node all: cat
+edge header -> all
+edge body -> all buffer 1
+merge all concat
+END
+expect_line 'edge header -> all: 2 bytes'
+expect_line 'edge body -> all: 6 bytes'
+
+# A line merge keeps a line whole though it's longer than its buffer, and ends a last line.
+run 0 <<'END'
+buffer 4
+node slow: printf abcdefgh; sleep 0.5; printf ijkl
+node quick: sleep 0.2; printf 'one\ntwo'
+node all: LC_ALL=C sort
+edge slow -> all
+edge quick -> all
+merge all lines
+END
+printf 'abcdefghijkl\none\ntwo\n' | cmp - out
+expect_line 'edge slow -> all: 12 bytes'
+expect_line 'edge quick -> all: 7 bytes'
+
 # An endless producer ends once nothing reads it.
+run 0 <<'END'
+node endless: exec yes
+node first: head -n 2
+edge endless -> first
+END
+printf 'y\ny\n' | cmp - out
+expect_line 'node endless: killed by signal 13, after its consumers exited'
+expect_line 'node first: exit 0'
+
 run 0 <<'END'
 node endless: yes
 node middle: cat
@@ -106,6 +150,12 @@ sed -n 's/^slow //p' out | cmp - numbers
 sed -n 's/^fast //p' out | cmp - numbers
 [ "$(wc -l < out)" = 400000 ]
 expect_line 'edge fast -> both: 2288895 bytes'
+
+# The last interval is logged, however much of it is left.
+printf 'node rows: seq 1000\nnode count: wc -l\nedge rows -> count\n' > job
+run_job 0 --progress 1h
+echo 1000 | cmp - out
+expect_line '.*"edge":"rows -> count","bytes":3893,.*'
 
 # A command shares the runner's standard error and environment, and doesn't get its input.
 echo 'node curious: cat; echo "$GREETING" >&2' > job
