@@ -1,10 +1,5 @@
-import system { FakeDisk, FakeEnv }
-
-fn disk_with_temp_folder() -> FakeDisk {
-  var disk = FakeDisk.new()
-  disk.files["/tmp/other"] = []
-  disk
-}
+import system { FakeEnv }
+import ./fake_disk { disk_with_temp_folder }
 
 with Fs, Disk, FileInfo, FileControl = disk_with_temp_folder(), Env = FakeEnv.new()
 

@@ -1,11 +1,6 @@
-import system { FakeDisk, FakeEnv }
+import system { FakeEnv }
+import ./fake_disk { disk_with_temp_folder }
 import ./graph_file
-
-fn disk_with_temp_folder() -> FakeDisk {
-  var disk = FakeDisk.new()
-  disk.files["/tmp/other"] = []
-  disk
-}
 
 with Fs, Disk, FileInfo, FileControl = disk_with_temp_folder(), Env = FakeEnv.new()
 

@@ -2,20 +2,14 @@
 // checks use only what the commands saw, and none of the runner's own records.
 import random
 import sim { always }
-import system { FakeDisk, FakeEnv }
+import system { FakeEnv }
 import tasks
 import ./fake_commands { Crash, FakeCommands, Process, Program, writer_of }
+import ./fake_disk { disk_with_temp_folder }
 import ./graph_file
 import ./plan { Edge, FailureRule, MergeRule, Node }
 import ./report
 import ./traffic { Traffic }
-
-fn disk_with_temp_folder(size: Size = 1_000_000_000) -> FakeDisk {
-  var disk = FakeDisk.new()
-  disk.free_bytes = size
-  disk.files["/tmp/other"] = []
-  disk
-}
 
 with Fs, Disk, FileInfo, FileControl = disk_with_temp_folder(),
   Env = FakeEnv.new(),
