@@ -81,6 +81,9 @@ pub shared type FakeCommands {
   pub at_last_wait: List<Process> = [],
 }
 
+// Starts another run, with nothing left over from the last.
+pub fn FakeCommands.reset_to(edit self, take fresh: FakeCommands) { self = fresh }
+
 // Every byte but a newline shows which of up to seven nodes wrote it, and roughly where.
 fn stamp(node: Size, position: Size) -> u8 { u8(32 * (node + 1) + position % 32) }
 
