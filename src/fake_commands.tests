@@ -81,6 +81,10 @@ pub shared type FakeCommands {
   pub at_last_wait: List<Process> = [],
 }
 
+pub fn FakeCommands.empty() -> FakeCommands {
+  FakeCommands { plan: Plan.new([], [], 0), processes: [], rng: random.new(0) }
+}
+
 // Starts another run, with nothing left over from the last.
 pub fn FakeCommands.reset_to(edit self, take fresh: FakeCommands) { self = fresh }
 

@@ -1,20 +1,21 @@
-// Runs random graphs of simulated commands, and checks the rules in NOTES.md at every step. The
-// checks use only what the commands saw, and none of the runner's own records.
+// Runs random graphs of simulated commands. step_checks.tests watches each step, and the tests here
+// check how each run ends.
 import random
 import sim { always }
 import system { FakeEnv }
 import tasks
-import ./fake_commands { Crash, FakeCommands, Process, Program, writer_of }
+import ./fake_commands { FakeCommands, Process, Program }
 import ./fake_disk { disk_with_temp_folder }
 import ./graph_file
-import ./plan { Edge, FailureRule, MergeRule, Node }
+import ./plan { FailureRule }
 import ./random_graphs { Cast, Shape, random_commands }
 import ./report
-import ./traffic { Traffic }
+import ./slow_commands { Overloaded, Unhurried }
+import ./step_checks { gives_disk_space_back, passes_on_no_signal, traffic, watch }
 
 with Fs, Disk, FileInfo, FileControl = disk_with_temp_folder(),
   Env = FakeEnv.new(),
-  Commands = FakeCommands { plan: Plan.new([], [], 0), processes: [], rng: random.new(0) }
+  Commands = FakeCommands.empty()
 
 // Replaces the fake with a random one. No random run comes near the default limit here.
 fn set_up(
@@ -26,135 +27,6 @@ fn set_up(
 ) -> Plan {
   Commands.reset_to(random_commands(seed, shape, cast, on_failure, spill_limit))
   Commands.plan
-}
-
-fn traffic() -> Traffic {
-  Traffic { plan: Commands.plan, processes: Commands.processes }
-}
-
-fn is_in_order() -> Bool {
-  now = traffic()
-  now.plan.edges.all(edge => now.processes[edge.from].produced.starts_with(now.arrived(edge)))
-}
-
-// An edge that's over its bound got none of its bytes since the last wait, unless it was then in a
-// circle of waits.
-fn is_within_bounds(shape: Shape) -> Bool {
-  now = traffic()
-  now.plan.edges.all(edge => {
-    if now.in_transit(edge).size <= edge.bound { return true }
-    then = Traffic { plan: now.plan, processes: Commands.at_last_wait }
-    has_grown = now.processes[edge.from].produced.size > then.processes[edge.from].produced.size
-    may_spill = shape is :anything and now.plan.edges.count(other => other.to == edge.to) > 1
-    may_spill and (not has_grown or then.is_in_circle(edge))
-  })
-}
-
-// By the next wait, only the edges that are still over their bounds have files, at most two each.
-fn gives_disk_space_back() -> Bool {
-  if Commands.is_stopping or Commands.awaited is none { return true }
-  now = traffic()
-  Disk.open_count() <= 2 * now.plan.edges.count(edge => now.in_transit(edge).size > edge.bound)
-}
-
-fn holds_only_behind_full_buffers() -> Bool {
-  if Commands.is_stopping { return true }  // A run that has been given up relays nothing more.
-  awaited = Commands.awaited else return true
-  now = traffic()
-  now.plan.edges.all(edge => {
-    now.processes[edge.from].is_output_closed
-      or now.processes[edge.from].is_stopped
-      or awaited.has(:output(edge.from))
-      or now.plan.edges.any(other => other.from == edge.from and now.is_full(other))
-  })
-}
-
-// The runner waits to write to just those commands that it has something for.
-fn feeds_whoever_it_can() -> Bool {
-  if Commands.is_stopping { return true }
-  awaited = Commands.awaited else return true
-  now = traffic()
-  every node in 0..now.processes.size { awaited.has(:input(node)) == now.can_feed(node) }
-}
-
-// An input is finished once it has been sent everything, and an output once it has ended or has no
-// reader. Each is closed before the next wait, and never sooner. The fake refuses to close a
-// stopped command's pipes at all.
-fn closes_just_finished_pipes() -> Bool {
-  now = traffic()
-  is_waiting = Commands.awaited is not none and not Commands.is_stopping
-  now.plan.edges.all(edge => {
-    (producer, consumer) = (now.processes[edge.from], now.processes[edge.to])
-    is_output_finished = producer.is_known_ended
-      or now.plan.edges.all(out => out.from != edge.from or not now.has_reader(out))
-    is_input_finished = consumer.is_known_exited
-      or (now.plan.edges.all(into => into.to != edge.to or now.is_finished(into))
-        and not now.can_feed(edge.to))
-    is_closed_on_time(
-      producer.is_output_closed,
-      is_output_finished,
-      is_waiting and not producer.is_stopped,
-    )
-      and is_closed_on_time(
-        consumer.is_input_closed,
-        is_input_finished,
-        is_waiting and not consumer.is_stopped,
-      )
-  })
-}
-
-fn is_closed_on_time(is_closed: Bool, is_finished: Bool, is_waiting: Bool) -> Bool {
-  if is_closed { is_finished } else { not (is_finished and is_waiting) }
-}
-
-// Each stop that a failure calls for has begun by the next wait.
-fn stops_on_time() -> Bool {
-  if Commands.awaited is none { return true }
-  Commands.processes.all(process => process.is_stopped or process.stop_cause is none)
-}
-
-fn ends_inputs_only_after_success() -> Bool {
-  now = traffic()
-  now.plan.on_failure is :carry_on or now.plan.edges.all(edge => {
-    consumer = now.processes[edge.to]
-    not consumer.is_input_closed or consumer.is_known_exited or now.has_succeeded(edge.from)
-  })
-}
-
-fn follows_merge_rule(node: Size) -> Bool {
-  stream = Commands.processes[node].received
-  match Commands.plan.nodes[node].rule {
-    :lines =>
-      stream.split('\n').all(line => line.all(byte => writer_of(byte) == writer_of(line[0])))
-    :concat => {
-      inputs = Commands.plan.edges.filter(edge => edge.to == node)
-      inputs.flat_map(edge => Commands.processes[edge.from].produced).starts_with(stream)
-    }
-  }
-}
-
-fn follows_merge_rules() -> Bool {
-  every node in 0..Commands.processes.size { follows_merge_rule(node) }
-}
-
-fn watch_bytes<E>(work: fn() fails E) {
-  always(is_in_order, () => always(follows_merge_rules, work))
-}
-
-fn watch_pipes<E>(work: fn() fails E) {
-  always(holds_only_behind_full_buffers, () => always(feeds_whoever_it_can, () => {
-    always(closes_just_finished_pipes, work)
-  }))
-}
-
-fn watch_failures<E>(work: fn() fails E) {
-  always(stops_on_time, () => always(ends_inputs_only_after_success, work))
-}
-
-fn watch<E>(shape: Shape, work: fn() fails E) {
-  watch_failures(() => watch_bytes(() => watch_pipes(() => {
-    always(() => is_within_bounds(shape), work)
-  })))
 }
 
 fn expect_honest_edges(plan: Plan, run: Run) {
@@ -385,23 +257,6 @@ test "so does a run with any limit" (seed: u32, cast: Cast, limit: u8) {
   _ = check_limited_run(seed, cast, limit, each(FailureRule.all))
 }
 
-// Each start and wait takes 10 ms, so a cancel can come in the middle of one. As with the real
-// provider, a start that's canceled fails, though its command has run.
-data Unhurried {}
-
-Unhurried is Commands {
-  forward read, write, close, stop, next_ending, release_exited, check_signals
-
-  fn start(self, node: Size, command: Str, has_input: Bool, has_output: Bool) -> Commands.start {
-    answer = Commands.start(node, command, has_input, has_output)
-    if tasks.sleep(10ms) is :woke { answer } else { :failed("canceled") }
-  }
-
-  fn wait(self, pipes: [Pipe]) -> Commands.wait {
-    if tasks.sleep(10ms) is :woke { Commands.wait(pipes) } else { :ready([]) }
-  }
-}
-
 test "an interruption at any moment stops every command, and ends no input early" {
   set_time_limit(120s)
   on_failure = each(FailureRule.all)
@@ -424,22 +279,6 @@ test "an interruption at any moment stops every command, and ends no input early
   }
 
   expect interrupted > 100
-}
-
-// No consumer or concat takes what the signal left of an output for the whole, and no producer gets
-// a SIGPIPE because the signal ended its consumer.
-fn passes_on_no_signal() -> Bool {
-  now = traffic()
-  every at, edge in now.plan.edges {
-    (producer, consumer) = (now.processes[edge.from], now.processes[edge.to])
-    has_moved_on = consumer.has_read_end
-      or (now.plan.nodes[edge.to].rule is :concat and now.plan.edges[at + 1..].any(later => {
-        later.to == edge.to and not now.arrived(later).is_empty()
-      }))
-
-    not (producer.is_truncated and has_moved_on)
-      and not (consumer.is_signaled and not consumer.is_stopped and producer.was_cut_off)
-  }
 }
 
 // The runner's task is never canceled here, since nothing limits how late that may be.
@@ -473,19 +312,6 @@ test "a failure at any moment of a random run is as clean" (seed: u32, cast: Cas
   }))
 
   expect_clean_stop(plan, run)
-}
-
-// The runner takes 10 ms to learn which pipes are ready, and learns nothing if its time runs out.
-data Overloaded {}
-
-Overloaded is Commands {
-  forward start, read, write, close, stop, next_ending, release_exited, check_signals
-
-  fn wait(self, pipes: [Pipe]) -> Commands.wait {
-    // Simulated commands only move during a wait, but real ones don't stop for a time limit.
-    answer = tasks.uncanceled(forever, () => Commands.wait(pipes))
-    if tasks.sleep(10ms) is :woke { answer } else { :ready([]) }
-  }
 }
 
 test "every rule holds however often progress is logged" (
