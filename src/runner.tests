@@ -54,13 +54,6 @@ fn expect_honest_stops(plan: Plan, run: Run) {
   }
 }
 
-fn check_run(seed: u32, shape: Shape, cast: Cast, on_failure: FailureRule = :carry_on) {
-  plan = set_up(seed, shape, cast, on_failure)
-  var run = Run.new(plan)
-  watch(shape, () => run.execute(plan))
-  expect_finished(plan, run)
-}
-
 fn expect_finished(plan: Plan, run: Run) {
   expect run.exits == Commands.processes.map(process => process.exit)
   expect run.exits.all(exit => exit is not none)
@@ -91,6 +84,20 @@ fn expect_finished(plan: Plan, run: Run) {
   expect_honest_stops(plan, run)
 }
 
+// Whenever a run ends, no command is left, and each that saw its input end had got all of it.
+fn expect_clean_stop(plan: Plan, run: Run) {
+  expect Commands.processes.all(process => process.is_started == process.is_known_exited)
+  expect_honest_edges(plan, run)
+  expect_honest_stops(plan, run)
+}
+
+fn check_run(seed: u32, shape: Shape, cast: Cast, on_failure: FailureRule = :carry_on) {
+  plan = set_up(seed, shape, cast, on_failure)
+  var run = Run.new(plan)
+  watch(shape, () => run.execute(plan))
+  expect_finished(plan, run)
+}
+
 test "every rule holds at every step of a run" (seed: u32, shape: Shape, cast: Cast) {
   check_run(seed, shape, cast, each(FailureRule.all))
 }
@@ -101,7 +108,7 @@ test "a thousand different graphs all run to their end" {
   for seed in 0..1000 { check_run(u32(seed), :anything, :filters) }
 }
 
-test "so do a thousand whose commands write first, close a pipe early or fail" {
+test "graphs run to their end when commands write first, close a pipe early or fail" {
   set_time_limit(120s)
   for seed in 1000..2000 { check_run(u32(seed), :anything, :unruly) }
 }
@@ -117,31 +124,31 @@ fn check_stop_rule(on_failure: FailureRule, first_seed: u32) -> Int {
   stopped
 }
 
-test "so do graphs where a failure stops what's downstream" {
+test "graphs run to their end when a failure stops what's downstream" {
   set_time_limit(120s)
   expect 50 < check_stop_rule(:stop_downstream, first_seed: 3000) < 550
 }
 
-test "so do graphs where a failure stops everything" {
+test "graphs run to their end when a failure stops everything" {
   set_time_limit(120s)
   expect 50 < check_stop_rule(:stop_all, first_seed: 4000) < 550
 }
 
-test "so do graphs with optional commands, under each rule" {
+test "graphs with optional commands run to their end, under each rule for a failure" {
   set_time_limit(120s)
   on_failure = each(FailureRule.all)
   var carried_on = 0, stopped_by_optional = 0, ran_on = 0
   for seed in 5000..5400 {
-    plan = set_up(u32(seed), :anything, :partly_optional, on_failure)
-    var run = Run.new(plan)
-    watch(:anything, () => run.execute(plan))
-    expect_finished(plan, run)
-    if report.is_success(plan, run) and run.verdicts.has(:failed) { carried_on += 1 }
+    check_run(u32(seed), :anything, :partly_optional, on_failure)
+    now = traffic()
+    plan = now.plan
+    is_success = every at, node in plan.nodes { node.is_optional or now.has_succeeded(at) }
+    has_failure = any node in 0..plan.nodes.size { now.has_failed(node) }
+    if is_success and has_failure { carried_on += 1 }
     stopped_by_optional += Commands.processes.count(process => {
       process.stop_cause is some(failed) and plan.nodes[failed].is_optional
     })
 
-    now = traffic()
     ran_on += plan.edges.count(edge => {
       now.processes[edge.to].seems_to_read
         and now.processes[edge.from].produced.size > now.arrived(edge).size + edge.bound
@@ -183,11 +190,14 @@ test "if a start or the disk fails, no consumer takes part of its input for the 
   expect_clean_stop(plan, run)
 }
 
-// Whenever a run ends, no command is left, and each that saw its input end had got all of it.
-fn expect_clean_stop(plan: Plan, run: Run) {
-  expect Commands.processes.all(process => process.is_started == process.is_known_exited)
-  expect_honest_edges(plan, run)
-  expect_honest_stops(plan, run)
+test "a random run stops cleanly whenever a start or the disk fails" (seed: u32, cast: Cast) {
+  plan = set_up(seed, :anything, cast, each(FailureRule.all))
+  var run = Run.new(plan)
+  watch(:anything, () => simulate(only: [:error], () => {
+    run.execute(plan) catch failure { expect failure is not :interrupted }
+  }))
+
+  expect_clean_stop(plan, run)
 }
 
 // Returns how many bytes the run spills in all, if it's allowed to.
@@ -253,7 +263,11 @@ test "a run keeps to its spill limit, and gives up just where a disk of that siz
   expect given_up > 50 and reused_space > 10
 }
 
-test "so does a run with any limit" (seed: u32, cast: Cast, limit: u8) {
+test "a run keeps to any spill limit, under each rule for a failure" (
+  seed: u32,
+  cast: Cast,
+  limit: u8,
+) {
   _ = check_limited_run(seed, cast, limit, each(FailureRule.all))
 }
 
@@ -302,16 +316,6 @@ test "a signal that reaches the commands too, at any moment, closes no pipe earl
   }
 
   expect interrupted > 100
-}
-
-test "a failure at any moment of a random run is as clean" (seed: u32, cast: Cast) {
-  plan = set_up(seed, :anything, cast, each(FailureRule.all))
-  var run = Run.new(plan)
-  watch(:anything, () => simulate(only: [:error], () => {
-    run.execute(plan) catch failure { expect failure is not :interrupted }
-  }))
-
-  expect_clean_stop(plan, run)
 }
 
 test "every rule holds however often progress is logged" (
