@@ -10,16 +10,26 @@ const name_bytes = ascii_set_where(c => c is 'a'..='z' | 'A'..='Z' | '0'..='9' |
 pub data Mistake { line: Int?, message: Text }
 
 type EdgeLine { line: Int, from: Text, to: Text, bound: Bound? }
-type MergeLine { line: Int, rule: MergeRule }
-type AllowLine { line: Int, codes: List<AllowedCode> }
+
+// What one line says about a node.
+type NodeLine<T> { line: Int, value: T }
+
+// The lines of one kind, by their node's name. `kind` is what a message calls one of them.
+type NodeLines<T> { kind: Text, by_name: Map<Text, NodeLine<T>> = Map() }
+
+// A repeat is reported ahead of any mistake that `read_value` would find.
+fn NodeLines.add(edit self, line: Int, name: Str, read_value: fn() -> T fails Mistake) {
+  if @by_name.has(name) { fail mistake(line, "{name} already has {@kind}") }
+  @by_name[name] = NodeLine { line, value: read_value() }
+}
 
 // What the lines say. Names are looked up afterward, so that the lines can be in any order.
 type Draft {
   commands: Map<Text, Text> = Map(),
   edges: List<EdgeLine> = [],
-  merges: Map<Text, MergeLine> = Map(),
-  allows: Map<Text, AllowLine> = Map(),
-  optional_lines: Map<Text, Int> = Map(),
+  merges: NodeLines<MergeRule> = NodeLines { kind: "a merge rule" },
+  allows: NodeLines<List<AllowedCode>> = NodeLines { kind: "an `allow` line" },
+  optionals: NodeLines<Bool> = NodeLines { kind: "an `optional` line" },
   bound: Bound? = none,
   spill_limit: Size? = none,
   on_failure: FailureRule? = none,
@@ -58,8 +68,7 @@ fn Draft.add_line(edit self, line: Int, text: Str) {
     }
     ["edge", ..] => fail mistake(line, "expected `edge FROM -> TO`, and optionally `buffer SIZE`")
     ["merge", name, word] if MergeRule.from_name(word) is some(rule) => {
-      if @merges.has(name) { fail mistake(line, "{name} already has a merge rule") }
-      @merges[name] = MergeLine { line, rule }
+      @merges.add(line, name, () => rule)
     }
     ["merge", ..] => fail mistake(line, "expected `merge NODE lines` or `merge NODE concat`")
     ["buffer", size] => {
@@ -80,14 +89,10 @@ fn Draft.add_line(edit self, line: Int, text: Str) {
     ["on-failure", ..] =>
       fail mistake(line, "expected `on-failure` and `continue`, `stop-downstream` or `stop-all`")
     ["allow", name, _, ..] => {
-      if @allows.has(name) { fail mistake(line, "{name} already has an `allow` line") }
-      @allows[name] = AllowLine { line, codes: words[2..].map(code => parse_code(line, code)) }
+      @allows.add(line, name, () => words[2..].map(code => parse_code(line, code)))
     }
     ["allow", ..] => fail mistake(line, "expected `allow NODE CODE ...`")
-    ["optional", name] => {
-      if @optional_lines.has(name) { fail mistake(line, "{name} already has an `optional` line") }
-      @optional_lines[name] = line
-    }
+    ["optional", name] => @optionals.add(line, name, () => true)
     ["optional", ..] => fail mistake(line, "expected `optional NODE`")
     else => {
       kinds = "`node`, `edge`, `merge`, `buffer`, `spill`, `on-failure`, `allow` or `optional`"
@@ -148,20 +153,22 @@ fn Draft.resolve_edges(self, positions: Map<Text, Size>) -> List<Edge> {
 
 fn Draft.resolve_nodes(self, positions: Map<Text, Size>, edges: [Edge]) -> List<Node> {
   var nodes = @commands.map((name, command) => Node { name, command })
-  for name, merge in @merges {
+  for name, merge in @merges.by_name {
     position = position_of(positions, merge.line, name)
     if not edges.any(edge => edge.to == position) {
       fail mistake(merge.line, "{name} has no inputs to merge")
     }
 
-    nodes[position].rule = merge.rule
+    nodes[position].rule = merge.value
   }
 
-  for name, allow in @allows {
-    nodes[position_of(positions, allow.line, name)].allowed_codes = allow.codes
+  for name, allow in @allows.by_name {
+    nodes[position_of(positions, allow.line, name)].allowed_codes = allow.value
   }
 
-  for name, line in @optional_lines { nodes[position_of(positions, line, name)].is_optional = true }
+  for name, optional in @optionals.by_name {
+    nodes[position_of(positions, optional.line, name)].is_optional = optional.value
+  }
 
   nodes
 }
@@ -172,7 +179,7 @@ fn Draft.require_merge_rules(self, checked: Plan) {
   var input_counts = List.filled(checked.nodes.size, 0)
   for edge in checked.edges { input_counts[edge.to] += 1 }
   for position, node in checked.nodes {
-    if input_counts[position] > 1 and not @merges.has(node.name) {
+    if input_counts[position] > 1 and not @merges.by_name.has(node.name) {
       choices = "`merge {node.name} lines` or `merge {node.name} concat`"
       fail mistake(none, "{node.name} has several inputs, so it needs {choices}")
     }
