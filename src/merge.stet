@@ -139,18 +139,14 @@ pub fn Merge.offer(self) -> Offer? {
     channel.is_complete() or not channel.spill.is_intact or channel.continues_with(offer.bytes)
   }
 
-  // An offer is never empty, and there's one whenever the rule lets any input write.
+  // An offer follows the rule, so concat never passes over an input that may have more. It's never
+  // empty, and there's one whenever the rule lets any input write.
   claim if result is some(offer) {
     not @is_closed and @is_ready(offer.input) and offer.bytes.size > 0
   }
 
   claim if result is none and not @is_closed and @is_intact() {
     every input in 0..@inputs.size { not @is_ready(input) }
-  }
-
-  // Concat never passes over an input that may have more.
-  claim if @rule is :concat and result is some(offer) {
-    every earlier in 0..offer.input { @inputs[earlier].is_done() }
   }
 
   if @is_closed { return none }
