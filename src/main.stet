@@ -12,7 +12,7 @@ import ./plan { Plan }
 import ./processes { Processes }
 import ./progress { Interval }
 import ./report
-import ./runner { Failure, Run }
+import ./runner { GiveUp, Run }
 
 const command_failed: u8 = 1
 const bad_graph: u8 = 2
@@ -52,16 +52,16 @@ fn run_plan(plan: Plan, log_every: Interval?) -> u8 {
   signal_level = if caught is :held(level, _) { some(level) } else { none }
 
   var run = Run.new(plan, log_every), processes = Processes.new(signal_level)
-  var failure: Failure? = none
+  var gave_up: GiveUp? = none
   with Commands = edit processes, Log = JsonRecords {} {
-    run.execute(plan) catch e { failure = e }
+    run.execute(plan) catch e { gave_up = e }
   }
 
   processes.stop_leftovers()
   if signal_level is some(level) { _ = Signals.release(level, false) }
   io.print_error(report.text(plan, run))
-  if failure is some(cause) {
-    return report_error(runner_failed, report.describe_failure(cause))
+  if gave_up is some(reason) {
+    return report_error(runner_failed, report.describe_giving_up(reason))
   }
 
   if report.is_success(plan, run) { 0 } else { command_failed }

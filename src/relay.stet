@@ -46,7 +46,7 @@ pub type Relay {
     }
   }
   claim every method except [mark_succeeded] { @may_end == old @may_end }
-  claim every method except [mark_exited] {
+  claim every method except [drop_consumer] {
     every node, merge in @merges { merge.is_closed == (old @merges)[node].is_closed }
   }
   claim every method { @producers == old @producers and @places == old @places }
@@ -333,7 +333,9 @@ pub fn Relay.mark_sent(edit self, node: Size, count: Size) {
   @merges[node].mark_sent(count)
 }
 
-pub fn Relay.mark_exited(edit self, node: Size, unread: Int) {
+// Records that the node will be sent nothing more, because it has exited, is being stopped or will
+// never start. That cuts each edge that it didn't read to the end.
+pub fn Relay.drop_consumer(edit self, node: Size, unread: Int) {
   claim @merges[node].is_closed and @keeps_others(old self, node)
   claim before Merge.close(_, left) { left == unread }
 

@@ -39,7 +39,7 @@ test "a stuck producer is limited only by the buffers that aren't full" {
 test "a consumer that has exited holds nothing back" {
   var relay = split()
   relay.push_output(0, "ab")
-  relay.mark_exited(1, 0)
+  relay.drop_consumer(1, 0)
   expect relay.channel(0).state is :cut and relay.read_limit(0) == 3
   relay.push_output(0, "cde")
   expect relay.channel(1).buffer.front() == "abcde".bytes
@@ -47,9 +47,9 @@ test "a consumer that has exited holds nothing back" {
 
 test "output is wanted until it ends, or every consumer has exited" {
   var relay = split()
-  relay.mark_exited(1, 0)
+  relay.drop_consumer(1, 0)
   expect relay.wants_output(0)
-  if each(true, false) { relay.end_output(0) } else { relay.mark_exited(2, 0) }
+  if each(true, false) { relay.end_output(0) } else { relay.drop_consumer(2, 0) }
   expect not relay.wants_output(0) and relay.channel(0).state is :cut
 }
 
@@ -78,7 +78,7 @@ test "an edge's disk space is given back once its spill has emptied, or it's cut
   expect relay.push_output(0, "f") fails OverLimit { edge: 0 }  // The file still has "cde".
 
   if each(true, false) {
-    relay.mark_exited(1, 0)
+    relay.drop_consumer(1, 0)
   } else {
     for count in [2, 1] { relay.mark_sent(1, count) }
   }

@@ -1,7 +1,7 @@
 // What the runner says at the end: how each command exited, and what passed along each edge.
 import ./channel { Channel }
 import ./plan { Plan }
-import ./runner { Failure, Run }
+import ./runner { GiveUp, Run }
 
 pub fn text(plan: Plan, run: Run) -> Text {
   var lines = List<Text>()
@@ -16,8 +16,8 @@ pub fn text(plan: Plan, run: Run) -> Text {
   lines.join("\n")
 }
 
-pub fn describe_failure(failure: Failure) -> Text {
-  match failure {
+pub fn describe_giving_up(give_up: GiveUp) -> Text {
+  match give_up {
     :interrupted => "the run was interrupted"
     :cannot_start(name, reason) => "couldn't start {name}: {reason}"
     :cannot_spill(cause) => "couldn't spill to disk: {cause}"

@@ -12,7 +12,7 @@ import ./stops
 import ./verdict { Verdict }
 
 // Why a run was given up.
-pub type Failure =
+pub type GiveUp =
   | interrupted
   | cannot_start(name: Text, reason: Text)
   | cannot_spill(io.Error)
@@ -88,30 +88,34 @@ pub fn Run.execute(edit self, plan: Plan) {
   claim never uses Relay.end_output except [Run.read_from]
   claim never uses Commands.write except [Run.write_offer]
   claim never uses Relay.mark_sent except [Run.write_offer]
-  claim never uses Relay.mark_exited except [Run.collect_endings, Run.stop, Run.stop_for]
+  claim never uses Relay.drop_consumer except [
+    Run.collect_endings,
+    Run.stop_whole_run,
+    Run.stop_for_failure,
+  ]
   claim never uses Commands.close except [Run.read_from, Run.close_finished_pipes]
   claim never uses Commands.release_exited except [Run.step]
   claim never uses Run.read_from except [Run.step]
   claim never uses Relay.mark_succeeded except [Run.collect_endings]
-  claim never uses Commands.stop except [Run.stop, Run.stop_for]
+  claim never uses Commands.stop except [Run.stop_whole_run, Run.stop_for_failure]
 
-  @run_to_end(plan) catch failure {
-    tasks.uncanceled(forever, () => @stop(plan))
-    fail failure
+  @run_to_end(plan) catch reason {
+    tasks.uncanceled(forever, () => @stop_whole_run(plan))
+    fail reason
   }
 }
 
 fn Run.run_to_end(edit self, plan: Plan) {
   for position, node in plan.nodes { @start(position, node) }
   while not @is_over() {
-    if tasks.is_canceled() { fail Failure.interrupted }
+    if tasks.is_canceled() { fail GiveUp.interrupted }
     @step(plan) catch cause {
-      if tasks.is_canceled() { fail Failure.interrupted }
+      if tasks.is_canceled() { fail GiveUp.interrupted }
       match cause {
-        Failure(failure) => fail failure
-        io.Error(error) => fail Failure.cannot_spill(error)
+        GiveUp(reason) => fail reason
+        io.Error(error) => fail GiveUp.cannot_spill(error)
         OverLimit(over) =>
-          fail Failure.over_spill_limit(plan.edge_name(plan.edges[over.edge]), plan.spill_limit)
+          fail GiveUp.over_spill_limit(plan.edge_name(plan.edges[over.edge]), plan.spill_limit)
       }
     }
   }
@@ -122,14 +126,14 @@ fn Run.is_over(self) -> Bool { @running == 0 and @open_pipes.is_empty() }
 
 // This closes no pipes, since a consumer would take that for the true end of its input, and might
 // save or send a partial result.
-fn Run.stop(edit self, plan: Plan) {
+fn Run.stop_whole_run(edit self, plan: Plan) {
   claim never uses Commands.close
 
   for node in 0..@started {
     if @verdicts[node] is none { Commands.stop(node) }
   }
 
-  for node in @started..@exits.size { @relay.mark_exited(node, 0) }
+  for node in @started..@exits.size { @relay.drop_consumer(node, 0) }
   while @running > 0 {
     _ = Commands.wait([])
     _ = @collect_endings(plan)
@@ -139,7 +143,7 @@ fn Run.stop(edit self, plan: Plan) {
 fn Run.start(edit self, position: Size, node: plan.Node) {
   require position == @started and not @relay.merges[position].is_closed
 
-  if tasks.is_canceled() { fail Failure.interrupted }
+  if tasks.is_canceled() { fail GiveUp.interrupted }
   has_input = not @relay.merges[position].inputs.is_empty()
   has_output = not @relay.outputs[position].is_empty()
 
@@ -148,8 +152,8 @@ fn Run.start(edit self, position: Size, node: plan.Node) {
     tasks.uncanceled(forever, () => Commands.start(position, node.command, has_input, has_output))
   match answer {
     :started => {}
-    :failed(reason) => fail Failure.cannot_start(node.name, reason)
-    :timed_out | :canceled | :malformed => fail Failure.cannot_start(node.name, "no answer came")
+    :failed(reason) => fail GiveUp.cannot_start(node.name, reason)
+    :timed_out | :canceled | :malformed => fail GiveUp.cannot_start(node.name, "no answer came")
   }
 
   @started += 1
@@ -170,7 +174,7 @@ fn Run.step(edit self, plan: Plan) {
 
   // Nothing is closed or stopped for an exit, unless no signal had been sent once it was seen.
   claim before Run.close_finished_pipes(_, _) { is_quiet_since_endings() }
-  claim before Run.stop_for(_, _, _) { is_quiet_since_endings() }
+  claim before Run.stop_for_failure(_, _, _) { is_quiet_since_endings() }
   claim before Commands.release_exited() { is_quiet_since_endings() }
 
   // The only files that it writes are the relay's spills, which the limit covers.
@@ -193,7 +197,7 @@ fn Run.step(edit self, plan: Plan) {
     Commands.release_exited()
   }
 
-  for failed in failures { @stop_for(plan, failed) }
+  for failed in failures { @stop_for_failure(plan, failed) }
   @close_finished_pipes(plan)
   is_over = @is_over()
   if edit @progress is some(progress) and (progress.time_left() <= 0s or is_over) {
@@ -209,7 +213,7 @@ fn check_for_interruption() {
   loop {
     match Commands.check_signals() {
       :quiet => return
-      :signaled | :timed_out | :canceled => fail Failure.interrupted
+      :signaled | :timed_out | :canceled => fail GiveUp.interrupted
       :malformed => {}
     }
   }
@@ -348,7 +352,7 @@ fn Run.collect_endings(edit self, plan: Plan) -> List<Size> {
     }
   }
 
-  claim before Relay.mark_exited(_, node, unread) {
+  claim before Relay.drop_consumer(_, node, unread) {
     last Commands.next_ending returned some(ending)
       and ending.node == node
       and ending.unread == unread
@@ -370,7 +374,7 @@ fn Run.collect_endings(edit self, plan: Plan) -> List<Size> {
     node = ending.node
     @exits[node] = ending.exit
     @running -= 1
-    @relay.mark_exited(node, ending.unread)
+    @relay.drop_consumer(node, ending.unread)
     @open_pipes.retain(pipe => pipe != :input(node))
     if @verdicts[node] is not none { continue }  // It was stopped, so its exit counts for nothing.
 
@@ -383,7 +387,7 @@ fn Run.collect_endings(edit self, plan: Plan) -> List<Size> {
 }
 
 // Stops the commands that the plan's rule says to, now that this one has failed.
-fn Run.stop_for(edit self, plan: Plan, failed: Size) {
+fn Run.stop_for_failure(edit self, plan: Plan, failed: Size) {
   // Just those are stopped, and none of them is left with an edge in that could take more bytes.
   claim before Commands.stop(node) { last stops.caused_by returned nodes and nodes.has(node) }
   claim after stops.caused_by returned nodes {
@@ -391,7 +395,7 @@ fn Run.stop_for(edit self, plan: Plan, failed: Size) {
   }
 
   claim every Commands.stop(node) returned _ { @is_stopped_by(node, failed) }
-  claim before Relay.mark_exited(_, node, _) { Commands.stop(node) called }
+  claim before Relay.drop_consumer(_, node, _) { Commands.stop(node) called }
 
   claim before stops.caused_by(cause, rule, graph, is_running) {
     cause == failed
@@ -414,7 +418,7 @@ fn Run.stop_for(edit self, plan: Plan, failed: Size) {
     @verdicts[node] = :stopped_by(failed)
 
     // Its edges in are cut now. What it leaves unread is only known once it has really exited.
-    @relay.mark_exited(node, 0)
+    @relay.drop_consumer(node, 0)
 
     // Its pipes are left alone. If they were closed, it would take its input for complete, or get a
     // SIGPIPE while it cleans up.
@@ -422,8 +426,8 @@ fn Run.stop_for(edit self, plan: Plan, failed: Size) {
   }
 }
 
-// Closing an input tells its command that there's no more. Closing an output that nobody wants
-// gives its command a SIGPIPE at its next write, as in a shell's pipeline.
+// Closing an input tells its command that there's no more. An output that nobody wants is closed
+// unless it's drained, and its command then gets a SIGPIPE at its next write, as in a shell.
 fn Run.close_finished_pipes(edit self, plan: Plan) {
   // No command sees its input end early, or loses its output while a consumer wants it.
   claim before Commands.close(pipe) {

@@ -178,9 +178,9 @@ test "if a start or the disk fails, no consumer takes part of its input for the 
 
   var run = Run.new(plan)
   watch(:anything, () => simulate(only: [:error], () => {
-    run.execute(plan) catch failure {
-      expect failure is not :interrupted
-      expect run.exits[3] == if failure is :cannot_spill(_) { some(:stopped) } else { none }
+    run.execute(plan) catch reason {
+      expect reason is not :interrupted
+      expect run.exits[3] == if reason is :cannot_spill(_) { some(:stopped) } else { none }
       return
     }
 
@@ -194,7 +194,7 @@ test "a random run stops cleanly whenever a start or the disk fails" (seed: u32,
   plan = set_up(seed, :anything, cast, each(FailureRule.all))
   var run = Run.new(plan)
   watch(:anything, () => simulate(only: [:error], () => {
-    run.execute(plan) catch failure { expect failure is not :interrupted }
+    run.execute(plan) catch reason { expect reason is not :interrupted }
   }))
 
   expect_clean_stop(plan, run)
@@ -232,8 +232,8 @@ fn check_limited_run(
   plan = set_up(seed, :anything, cast, on_failure, limit)
   var run = Run.new(plan)
   with Fs, Disk, FileInfo, FileControl = disk_with_temp_folder(limit) {
-    watch(:anything, () => always(gives_disk_space_back, () => run.execute(plan))) catch failure {
-      message = report.describe_failure(failure)
+    watch(:anything, () => always(gives_disk_space_back, () => run.execute(plan))) catch reason {
+      message = report.describe_giving_up(reason)
       expect message.ends_with(" needs more than the spill limit of {limit} bytes")
       expect plan.edges.any(edge => message.starts_with("edge {edge.from} -> {edge.to} "))
       expect when_disk_fills == Commands.processes
@@ -281,8 +281,8 @@ test "an interruption at any moment stops every command, and ends no input early
     var run = Run.new(plan)
     watch(:anything, () => {
       with Commands = Unhurried {} { _ = tasks.within(deadline, () => run.execute(plan)) }
-    }) catch failure {
-      expect failure is :interrupted
+    }) catch reason {
+      expect reason is :interrupted
       interrupted += 1
     }
 
@@ -305,8 +305,8 @@ test "a signal that reaches the commands too, at any moment, closes no pipe earl
     plan = set_up(u32(seed), :anything, cast, on_failure)
     Commands.signal_at = 1 + seed % 100
     var run = Run.new(plan), is_interrupted = false
-    watch(:anything, () => always(passes_on_no_signal, () => run.execute(plan))) catch failure {
-      expect failure is :interrupted
+    watch(:anything, () => always(passes_on_no_signal, () => run.execute(plan))) catch reason {
+      expect reason is :interrupted
       is_interrupted = true
     }
 
