@@ -1,7 +1,9 @@
 // What the runner says at the end: how each command exited, and what passed along each edge.
 import ./channel { Channel }
+import ./commands { Exit }
 import ./plan { Plan }
 import ./runner { GiveUp, Run }
+import ./verdict { Verdict }
 
 pub fn text(plan: Plan, run: Run) -> Text {
   var lines = List<Text>()
@@ -30,13 +32,19 @@ pub fn is_success(plan: Plan, run: Run) -> Bool {
     not node.is_optional and not run.has_succeeded(position)
   }
 
-  every position, node in plan.nodes {
-    node.is_optional or (run.verdicts[position] is some(known) and known.is_success())
-  }
+  every position, node in plan.nodes { node.is_optional or run.fates[position].has_succeeded() }
 }
 
 fn describe_node(plan: Plan, run: Run, node: Size) -> Text {
-  (some(exit), some(verdict)) = (run.exits[node], run.verdicts[node]) else return "not started"
+  match run.fates[node] {
+    :not_started => "not started"
+    :running | :cut_off => panic("a run leaves no command running")
+    :exited(exit, verdict) => describe_exit(exit, verdict, plan.nodes[node].is_optional)
+    :stopped_by(failed, _) => "stopped because {plan.nodes[failed].name} failed"
+  }
+}
+
+fn describe_exit(exit: Exit, verdict: Verdict, is_optional: Bool) -> Text {
   ending = match exit {
     :exited(code) => "exit {code}"
     :killed(signal) => "killed by signal {signal}"
@@ -45,11 +53,10 @@ fn describe_node(plan: Plan, run: Run, node: Size) -> Text {
   }
 
   match verdict {
-    :failed if plan.nodes[node].is_optional and exit is not :stopped => "{ending}, optional"
-    :succeeded | :failed => ending
+    :failed if is_optional => "{ending}, optional"
+    :succeeded | :failed | :stopped => ending
     :allowed => "{ending}, allowed"
     :excused => "{ending}, after its consumers exited"
-    :stopped_by(failed) => "stopped because {plan.nodes[failed].name} failed"
   }
 }
 

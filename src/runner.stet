@@ -1,15 +1,16 @@
 // Starts a plan's commands, and moves bytes between them until they've all exited.
 import io
 import tasks
-import ./commands { Commands, Exit, Pipe }
+import ./commands { Commands, Pipe }
 import ./deadlock
 import ./drains
+import ./fate { Fate }
 import ./plan { FailureRule, Plan }
 import ./progress { Interval, Progress }
 import ./relay { OverLimit, Relay }
 import ./spill { Spill }
 import ./stops
-import ./verdict { Verdict }
+import ./verdict
 
 // Why a run was given up.
 pub type GiveUp =
@@ -20,45 +21,37 @@ pub type GiveUp =
 
 pub type Run {
   pub readonly relay: Relay,
-  pub readonly exits: List<Exit?>,  // For each node, or none if it hasn't exited.
-
-  // For each node, or none until it exits or a failure stops it.
-  pub readonly verdicts: List<Verdict?>,
-
-  // For each node, whether its output was closed while it was running, because all of its consumers
-  // had exited.
-  was_cut_off: List<Bool>,
-
+  pub readonly fates: List<Fate>,  // One for each node.
   on_failure: FailureRule,
   progress: Progress?,
-  started: Size = 0,
-  running: Size = 0,
   open_pipes: List<Pipe> = [],
   chunk: List<u8> = [],  // The latest read. It's kept to reuse its memory.
 }
   // Under a stop rule, a command's output may only end once it has succeeded.
-  claim @verdicts.size == @relay.may_end.size
+  claim @fates.size == @relay.may_end.size
   claim every node, may_end in @relay.may_end {
     not may_end or @on_failure is :carry_on or @has_succeeded(node)
   }
   // The runner has no more to do with the input of a command that has exited or is stopped.
   claim every pipe in @open_pipes {
     if pipe is :input(node) {
-      node < @started and @relay.merges.get(node) is some(merge) and not merge.is_closed
+      @fates.get(node) != :not_started
+        and @relay.merges.get(node) is some(merge)
+        and not merge.is_closed
     }
   }
   claim every method { @on_failure == old @on_failure }
   // A verdict never changes, so a stopped command doesn't succeed by exiting 0.
   claim every method {
-    every node, known in old @verdicts { known is none or @verdicts.get(node) == some(known) }
+    every node, earlier in old @fates { @fates.get(node) is some(now) and now.upholds(earlier) }
   }
 
 pub spec fn Run.has_succeeded(self, node: Int) -> Bool {
-  @verdicts.get(node) is some(some(known)) and known.is_success()
+  @fates.get(node) is some(:exited(_, judged)) and judged.is_success()
 }
 
 spec fn Run.is_stopped_by(self, node: Int, failed: Int) -> Bool {
-  @verdicts.get(node) is some(some(:stopped_by(cause)))
+  @fates.get(node) is some(:stopped_by(cause, _))
     and cause == failed
     and @relay.merges.get(node) is some(merge)
     and merge.is_closed
@@ -69,9 +62,7 @@ pub fn Run.new(plan: Plan, log_every: Interval? = none) -> Run {
 
   var run = Run {
     relay: Relay.new(plan),
-    exits: List.filled(plan.nodes.size, none),
-    verdicts: List.filled(plan.nodes.size, none),
-    was_cut_off: List.filled(plan.nodes.size, false),
+    fates: List.filled(plan.nodes.size, Fate.not_started),
     on_failure: plan.on_failure,
     progress: log_every.map(interval => Progress.new(plan, interval)),
   }
@@ -122,26 +113,28 @@ fn Run.run_to_end(edit self, plan: Plan) {
 }
 
 // An output that's drained may outlast its command, if a process in the background writes to it.
-fn Run.is_over(self) -> Bool { @running == 0 and @open_pipes.is_empty() }
+fn Run.is_over(self) -> Bool { @open_pipes.is_empty() and not @awaits_exit() }
+
+fn Run.awaits_exit(self) -> Bool { @fates.any(fate => fate.is_awaited()) }
 
 // This closes no pipes, since a consumer would take that for the true end of its input, and might
 // save or send a partial result.
 fn Run.stop_whole_run(edit self, plan: Plan) {
   claim never uses Commands.close
 
-  for node in 0..@started {
-    if @verdicts[node] is none { Commands.stop(node) }
+  for node in 0..@fates.size {
+    if @fates[node].is_running() { Commands.stop(node) }
+    if @fates[node] is :not_started { @relay.drop_consumer(node, 0) }
   }
 
-  for node in @started..@exits.size { @relay.drop_consumer(node, 0) }
-  while @running > 0 {
+  while @awaits_exit() {
     _ = Commands.wait([])
     _ = @collect_endings(plan)
   }
 }
 
 fn Run.start(edit self, position: Size, node: plan.Node) {
-  require position == @started and not @relay.merges[position].is_closed
+  require @fates[position] is :not_started and not @relay.merges[position].is_closed
 
   if tasks.is_canceled() { fail GiveUp.interrupted }
   has_input = not @relay.merges[position].inputs.is_empty()
@@ -156,8 +149,7 @@ fn Run.start(edit self, position: Size, node: plan.Node) {
     :timed_out | :canceled | :malformed => fail GiveUp.cannot_start(node.name, "no answer came")
   }
 
-  @started += 1
-  @running += 1
+  @fates[position] = :running
   if has_input { @open_pipes.push(:input(position)) }
   if has_output { @open_pipes.push(:output(position)) }
 }
@@ -190,13 +182,13 @@ fn Run.step(edit self, plan: Plan) {
   }
 
   // Every ending is taken in first, since a command that has already succeeded isn't stopped.
-  were_running = @running
-  failures = @collect_endings(plan)
-  if @running < were_running {
+  exited = @collect_endings(plan)
+  if not exited.is_empty() {
     check_for_interruption()
     Commands.release_exited()
   }
 
+  failures = exited.filter(node => @fates[node].has_failed())
   for failed in failures { @stop_for_failure(plan, failed) }
   @close_finished_pipes(plan)
   is_over = @is_over()
@@ -341,9 +333,9 @@ fn Run.write_offer(edit self, node: Size) -> Bool {
   true
 }
 
-// Returns the nodes that have just failed.
+// Returns the nodes that have just exited.
 fn Run.collect_endings(edit self, plan: Plan) -> List<Size> {
-  claim if Commands.next_ending returned some(_) { @running < old @running }
+  claim if Commands.next_ending returned some(_) { not result.is_empty() }
 
   // A merge is closed just when its command has exited.
   claim every Commands.next_ending returned answer {
@@ -359,31 +351,29 @@ fn Run.collect_endings(edit self, plan: Plan) -> List<Size> {
   }
 
   // A new verdict comes from that command's own exit and its own `allow` line.
-  claim every node, known in @verdicts {
-    (old @verdicts).get(node) == some(known)
+  claim every node, earlier in old @fates {
+    @fates.get(node) == earlier
+      or earlier is :stopped_by(_, _)
       or any Commands.next_ending returned some(ending) {
         ending.node == node
           and plan.nodes.get(node) is some(planned)
-          and @was_cut_off.get(node) is some(was_cut_off)
-          and known == verdict.judge(ending.exit, planned.allowed_codes, was_cut_off)
+          and @fates.get(node) is some(:exited(exit, judged))
+          and exit == ending.exit
+          and judged == verdict.judge(exit, planned.allowed_codes, earlier is :cut_off)
       }
   }
 
-  var failed = List<Size>()
+  var exited = List<Size>()
   while Commands.next_ending() is some(ending) {
     node = ending.node
-    @exits[node] = ending.exit
-    @running -= 1
+    @fates[node] = @fates[node].after_exit(ending.exit, plan.nodes[node].allowed_codes)
     @relay.drop_consumer(node, ending.unread)
     @open_pipes.retain(pipe => pipe != :input(node))
-    if @verdicts[node] is not none { continue }  // It was stopped, so its exit counts for nothing.
-
-    judged = verdict.judge(ending.exit, plan.nodes[node].allowed_codes, @was_cut_off[node])
-    @verdicts[node] = judged
-    if judged.is_success() { @relay.mark_succeeded(node) } else { failed.push(node) }
+    if @fates[node].has_succeeded() { @relay.mark_succeeded(node) }
+    exited.push(node)
   }
 
-  failed
+  exited
 }
 
 // Stops the commands that the plan's rule says to, now that this one has failed.
@@ -401,7 +391,7 @@ fn Run.stop_for_failure(edit self, plan: Plan, failed: Size) {
     cause == failed
       and identical(graph, old @relay)
       and rule == stops.rule_for(old @on_failure, plan.nodes[failed].is_optional)
-      and is_running == (old @verdicts).map(known => known is none)
+      and is_running == (old @fates).map(fate => fate is :running | :cut_off)
   }
 
   // An optional command takes nothing down with it that it doesn't feed.
@@ -411,11 +401,11 @@ fn Run.stop_for_failure(edit self, plan: Plan, failed: Size) {
 
   claim never uses Commands.close
 
-  is_running = @verdicts.map(known => known is none)
+  is_running = @fates.map(fate => fate.is_running())
   rule = stops.rule_for(@on_failure, plan.nodes[failed].is_optional)
   for node in stops.caused_by(failed, rule, @relay, is_running) {
     Commands.stop(node)
-    @verdicts[node] = :stopped_by(failed)
+    @fates[node] = :stopped_by(failed, none)
 
     // Its edges in are cut now. What it leaves unread is only known once it has really exited.
     @relay.drop_consumer(node, 0)
@@ -440,7 +430,7 @@ fn Run.close_finished_pipes(edit self, plan: Plan) {
   // While the job can still exit 0, a consumer's failure costs no healthy producer its output.
   claim before Commands.close(pipe) {
     if pipe is :output(node) {
-      drains.is_harmless_to_close(node, plan, old @relay, old @verdicts)
+      drains.is_harmless_to_close(node, plan, old @relay, old @fates)
     }
   }
 
@@ -451,16 +441,18 @@ fn Run.close_finished_pipes(edit self, plan: Plan) {
     }
   }
 
-  @open_pipes.retain(pipe => {
-    is_finished = match pipe {
-      :output(node) =>
-        not @relay.wants_output(node) and not drains.is_drained(node, plan, @relay, @verdicts)
-      :input(node) => @relay.merges[node].is_done()
-    }
-
-    if not is_finished { return true }
+  finished = @open_pipes.filter(pipe => @is_finished(plan, pipe))
+  for pipe in finished {
     Commands.close(pipe)
-    if pipe is :output(node) { @was_cut_off[node] = @exits[node] is none }
-    false
-  })
+    @open_pipes.retain(other => other != pipe)
+    if pipe is :output(node) and @fates[node] is :running { @fates[node] = :cut_off }
+  }
+}
+
+fn Run.is_finished(self, plan: Plan, pipe: Pipe) -> Bool {
+  match pipe {
+    :output(node) =>
+      not @relay.wants_output(node) and not drains.is_drained(node, plan, @relay, @fates)
+    :input(node) => @relay.merges[node].is_done()
+  }
 }

@@ -4,6 +4,7 @@ import random
 import sim { always }
 import system { FakeEnv }
 import tasks
+import ./commands { Exit }
 import ./fake_commands { FakeCommands, Process, Program }
 import ./fake_disk { disk_with_temp_folder }
 import ./graph_file
@@ -27,6 +28,15 @@ fn set_up(
 ) -> Plan {
   Commands.reset_to(random_commands(seed, shape, cast, on_failure, spill_limit))
   Commands.plan
+}
+
+// For each node, the exit that the runner has recorded, if any.
+fn Run.exits(self) -> List<Exit?> {
+  @fates.map(fate => match fate {
+    :exited(exit, _) => some(exit)
+    :stopped_by(_, exit) => exit
+    :not_started | :running | :cut_off => none
+  })
 }
 
 fn expect_honest_edges(plan: Plan, run: Run) {
@@ -55,8 +65,8 @@ fn expect_honest_stops(plan: Plan, run: Run) {
 }
 
 fn expect_finished(plan: Plan, run: Run) {
-  expect run.exits == Commands.processes.map(process => process.exit)
-  expect run.exits.all(exit => exit is not none)
+  expect run.exits() == Commands.processes.map(process => process.exit)
+  expect run.exits().all(exit => exit is not none)
   expect not Commands.is_stopping  // Nothing is stopped unless the plan's rule calls for it.
   now = traffic()
   required =
@@ -180,7 +190,7 @@ test "if a start or the disk fails, no consumer takes part of its input for the 
   watch(:anything, () => simulate(only: [:error], () => {
     run.execute(plan) catch reason {
       expect reason is not :interrupted
-      expect run.exits[3] == if reason is :cannot_spill(_) { some(:stopped) } else { none }
+      expect run.exits()[3] == if reason is :cannot_spill(_) { some(:stopped) } else { none }
       return
     }
 

@@ -12,7 +12,7 @@ pub type Verdict =
   | allowed  // Its `allow` line lists its exit code.
   | excused  // It ended only because all of its consumers had exited, as in `yes | head`.
   | failed
-  | stopped_by(Size)  // That node failed, so it no longer matters how this one exits.
+  | stopped  // The runner stopped it, along with the whole run.
 
 pub fn Verdict.is_success(self) -> Bool { self is :succeeded | :allowed | :excused }
 
@@ -31,6 +31,7 @@ pub fn judge(exit: Exit, allowed_codes: [AllowedCode], was_cut_off: Bool) -> Ver
     :exited(0) => :succeeded
     :exited(code) if allowed_codes.any(allowed => allowed == code) => :allowed
     _ if was_cut_off and is_sigpipe(exit) => :excused
+    :stopped => :stopped
     else => :failed
   }
 }
@@ -44,3 +45,4 @@ expect judge(:exited(3), [1, 2], was_cut_off: true) == :failed
 expect judge(:killed(9), [9, 137], was_cut_off: false) == :failed
 expect judge(:killed(13), [13, 141], was_cut_off: false) == :failed
 expect judge(:killed(13), [], was_cut_off: true) == :excused
+expect judge(:stopped, [], was_cut_off: true) == :stopped
