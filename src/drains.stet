@@ -3,6 +3,7 @@
 import ./fate { Fate }
 import ./plan { Plan }
 import ./relay { Relay }
+import ./stops
 
 // Whether the command has failed, or been stopped.
 spec fn is_lost(node: Int, fates: [Fate]) -> Bool {
@@ -25,8 +26,10 @@ pub spec fn is_harmless_to_close(node: Int, plan: Plan, relay: Relay, fates: [Fa
 pub fn is_drained(node: Size, plan: Plan, relay: Relay, fates: [Fate]) -> Bool {
   claim result or is_harmless_to_close(node, plan, relay, fates)
 
+  // A drain lasts only as long as a reader would. Otherwise the runner would wait for any process
+  // that a failed command left in the background with the output open.
   relay.outputs[node].any(place => can_do_without(place.consumer, plan, fates))
-    and not would_stop_reader(node, plan, fates)
+    and not stops.would_stop_reader(node, plan, fates)
 }
 
 // Whether the command was lost to a failure that cost the job only optional commands.
@@ -45,16 +48,5 @@ fn failure_behind(node: Size, fates: [Fate]) -> Size? {
     :exited(_, verdict) => if verdict.is_success() { none } else { node }
     :stopped_by(failed, _) => failed
     :not_started | :running | :cut_off => none
-  }
-}
-
-// Whether a command that was reading this one would have been stopped by now. Without this, the
-// runner would wait for any process that was left in the background with the output open.
-fn would_stop_reader(node: Size, plan: Plan, fates: [Fate]) -> Bool {
-  match plan.on_failure {
-    :carry_on => false
-    :stop_downstream => fates[node].has_failed()
-    :stop_all => fates[node].has_failed()
-      or any other, planned in plan.nodes { not planned.is_optional and fates[other].has_failed() }
   }
 }

@@ -1,5 +1,6 @@
 // Decides which commands a failure stops.
-import ./plan { FailureRule }
+import ./fate { Fate }
+import ./plan { FailureRule, Plan }
 import ./relay { Relay }
 
 spec fn feeds(relay: Relay, producer: Int, consumer: Int) -> Bool {
@@ -30,6 +31,21 @@ pub fn rule_for(on_failure: FailureRule, is_optional: Bool) -> FailureRule {
   }
 
   if is_optional and on_failure is :stop_all { :stop_downstream } else { on_failure }
+}
+
+// Whether one of the failures so far would have stopped a command that was reading this producer.
+pub fn would_stop_reader(producer: Size, plan: Plan, fates: [Fate]) -> Bool {
+  if rule_followed(producer, plan, fates) is not :carry_on { return true }
+
+  // This is asked at every step of a run, so the search is skipped where it can't find anything.
+  plan.on_failure is :stop_all
+    and any node in 0..fates.size { rule_followed(node, plan, fates) is :stop_all }
+}
+
+// The rule that the run has followed on this node's account.
+fn rule_followed(node: Size, plan: Plan, fates: [Fate]) -> FailureRule {
+  if not fates[node].has_failed() { return :carry_on }
+  rule_for(plan.on_failure, plan.nodes[node].is_optional)
 }
 
 // `is_running` has a flag for each node, which is clear once it has exited or its stop has begun.
