@@ -35,6 +35,10 @@ pub port Commands {
   // that sees its input end, and runs on.
   release_exited()
 
+  // The other way to finish with those commands. It stops what they left in the background, with no
+  // input closed first, and waits until that's gone.
+  stop_leftovers() within forever -> done
+
   // Says at once whether the runner has been sent a signal to stop, even if that hasn't canceled
   // its task yet.
   check_signals() within forever -> quiet | signaled

@@ -349,7 +349,9 @@ pub FakeCommands is Commands {
     Ending { node, exit: try process.exit, unread: process.input.size }
   }
 
-  fn release_exited(self) {}  // These commands leave nothing in the background.
+  // These commands leave nothing in the background.
+  fn release_exited(self) {}
+  fn stop_leftovers(self) -> Commands.stop_leftovers { :done }
 
   fn check_signals(self) -> Commands.check_signals {
     if @has_signaled() { :signaled } else { :quiet }

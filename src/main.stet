@@ -3,11 +3,10 @@
 // Runs the graph of commands that a file describes.
 import cli
 import io
-import sockets
 import system
-import unix { SignalKind }
 import ./commands { Commands }
 import ./graph_file
+import ./interruption { SignalWatch }
 import ./plan { Plan }
 import ./processes { Processes }
 import ./progress { Interval }
@@ -17,11 +16,6 @@ import ./runner { GiveUp, Run }
 const command_failed: u8 = 1
 const bad_graph: u8 = 2
 const runner_failed: u8 = 3
-
-const stop_signals: List<SignalKind> = [:int, :term, :hup]
-
-// How long the runner may take to stop its commands and report, after a signal.
-const stop_time = 20s
 
 // Runs a graph of commands, and relays bytes between them through bounded buffers.
 data Options {
@@ -43,22 +37,16 @@ fn report_error(exit_code: u8, message: Str) -> u8 {
   io.report(exit_code, "pipegraph: {system.unquoted_line(message)}")
 }
 
-fn run_plan(plan: Plan, log_every: Interval?) -> u8 {
+fn run_plan(plan: Plan, log_every: Interval?, signals: SignalWatch) -> u8 {
   // No exit code of 0 hides a run that was given up, or a command that the job needed.
   claim (result == 0) == (Run.execute returned _ and report.is_success returned true)
 
-  // `until_signal` cancels the run only some time after a signal. This can be asked at any moment.
-  caught = Signals.catch(stop_signals, false, stop_time.ms())
-  signal_level = if caught is :held(level, _) { some(level) } else { none }
-
-  var run = Run.new(plan, log_every), processes = Processes.new(signal_level)
+  var run = Run.new(plan, log_every), processes = Processes.new(signals)
   var gave_up: GiveUp? = none
   with Commands = edit processes, Log = JsonRecords {} {
     run.execute(plan) catch e { gave_up = e }
   }
 
-  processes.stop_leftovers()
-  if signal_level is some(level) { _ = Signals.release(level, false) }
   io.print_error(report.text(plan, run))
   if gave_up is some(reason) {
     return report_error(runner_failed, report.describe_giving_up(reason))
@@ -75,10 +63,5 @@ fn main() -> u8 {
     return report_error(bad_graph, place + e.message)
   }
 
-  (exit_code, received) =
-    sockets.until_signal(stop_signals, stop_time, () => run_plan(plan, options.progress))
-
-  // Shells expect a program to end by the signal that it received.
-  if received is some(signal) { Signals.exit_with_signal(signal) }
-  exit_code
+  interruption.until_signal(signals => run_plan(plan, options.progress, signals))
 }

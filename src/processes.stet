@@ -7,6 +7,7 @@ import exec
 import net
 import tasks
 import ./commands { Commands, Ending, Exit, Pipe }
+import ./interruption { SignalWatch }
 import ./process_trees
 
 // How long a command has between SIGTERM and SIGKILL.
@@ -18,7 +19,7 @@ const max_stops_at_once = 16
 type Ends { reader: net.Conn, writer: net.Conn }
 
 pub type Processes {
-  signal_level: Int?,  // From `Signals.catch`, for the signals that interrupt the run.
+  signals: SignalWatch,
   running: Children<Size> = Children<Size>.new(max_queued_bytes: 0),
 
   // The reading end of an input is kept too, to find out what the command left unread.
@@ -34,7 +35,7 @@ pub type Processes {
   to_stop: List<Size> = [],
 }
 
-pub fn Processes.new(signal_level: Int?) -> Processes { Processes { signal_level } }
+pub fn Processes.new(signals: SignalWatch) -> Processes { Processes { signals } }
 
 type StartFailure { reason: Text }
 
@@ -91,12 +92,6 @@ fn Processes.conn(self, pipe: Pipe) -> net.ConnId {
     :output(node) => (@outputs.get(node) else panic("the output is open")).id()
     :input(node) => (@inputs.get(node) else panic("the input is open")).writer.id()
   }
-}
-
-// Call this once a run is over. A shell that traps the runner's signal may have exited before it
-// could be stopped, and left processes that mustn't see their input end.
-pub fn Processes.stop_leftovers(self) {
-  tasks.uncanceled(forever, () => process_trees.stop_sessions(@shells.values(), stop_grace))
 }
 
 // Empties the input of a command that has exited, and returns how many bytes were still in it.
@@ -182,13 +177,10 @@ pub Processes is Commands {
     }
   }
 
-  fn check_signals(self) -> Commands.check_signals {
-    level = @signal_level else return :quiet
-    match Signals.received(level, 0) {
-      :quiet => :quiet
-      :ok(_) => :signaled
-      :timed_out | :canceled => :canceled
-      :malformed => :malformed
-    }
+  fn stop_leftovers(self) -> Commands.stop_leftovers {
+    process_trees.stop_sessions(@shells.values(), stop_grace)
+    :done
   }
+
+  fn check_signals(self) -> Commands.check_signals { @signals.check() }
 }

@@ -89,6 +89,7 @@ pub fn Run.execute(edit self, plan: Plan) {
   claim never uses Run.read_from except [Run.step]
   claim never uses Relay.mark_succeeded except [Run.collect_endings]
   claim never uses Commands.stop except [Run.stop_whole_run, Run.stop_for_failure]
+  claim never uses Commands.stop_leftovers except [Run.stop_whole_run]
 
   @run_to_end(plan) catch reason {
     tasks.uncanceled(forever, () => @stop_whole_run(plan))
@@ -131,6 +132,8 @@ fn Run.stop_whole_run(edit self, plan: Plan) {
     _ = Commands.wait([])
     _ = @collect_endings(plan)
   }
+
+  _ = Commands.stop_leftovers()
 }
 
 fn Run.start(edit self, position: Size, node: plan.Node) {

@@ -7,7 +7,7 @@ import ./commands { Commands, Pipe }
 pub data Unhurried {}
 
 pub Unhurried is Commands {
-  forward read, write, close, stop, next_ending, release_exited, check_signals
+  forward read, write, close, stop, next_ending, release_exited, stop_leftovers, check_signals
 
   fn start(self, node: Size, command: Str, has_input: Bool, has_output: Bool) -> Commands.start {
     answer = Commands.start(node, command, has_input, has_output)
@@ -23,7 +23,15 @@ pub Unhurried is Commands {
 pub data Overloaded {}
 
 pub Overloaded is Commands {
-  forward start, read, write, close, stop, next_ending, release_exited, check_signals
+  forward start,
+    read,
+    write,
+    close,
+    stop,
+    next_ending,
+    release_exited,
+    stop_leftovers,
+    check_signals
 
   fn wait(self, pipes: [Pipe]) -> Commands.wait {
     // Simulated commands only move during a wait, but real ones don't stop for a time limit.
