@@ -26,8 +26,9 @@ pub port Commands {
 
   close(pipe: Pipe)
 
-  // Begins to end the command, without closing its input. Its Ending comes later, as usual.
-  stop(node: Size)
+  // Signals these commands to end, without closing their inputs. Their Endings come later, as
+  // usual.
+  stop(nodes: [Size]) within forever -> signaled
 
   next_ending() -> Ending?
 

@@ -180,8 +180,11 @@ fn Process.is_output_over(self) -> Bool { @has_ended_output or @exit is not none
 
 fn Process.has_unreported_exit(self) -> Bool { @exit is not none and not @is_known_exited }
 
-// Whether the runner has been told of its exit, or has begun to stop it.
-pub fn Process.is_gone(self) -> Bool { @is_known_exited or @is_stopped }
+// Whether the runner has stopped it, or has to before the next wait.
+fn Process.is_stop_due(self) -> Bool { @is_stopped or @stop_cause is not none }
+
+// Whether the runner has been told of its exit, or of a reason to stop it.
+pub fn Process.is_gone(self) -> Bool { @is_known_exited or @is_stop_due() }
 
 pub fn Process.has_succeeded(self, node: plan.Node) -> Bool {
   if @stop_cause is not none { return false }
@@ -194,7 +197,7 @@ pub fn Process.has_succeeded(self, node: plan.Node) -> Bool {
 fn FakeCommands.blame(edit self, failed: Size) {
   for _ in 0..@processes.size {
     for node in 0..@processes.size {
-      if @processes[node].is_gone() or @processes[node].stop_cause is not none { continue }
+      if @processes[node].is_gone() { continue }
       is_reached = match @plan.on_failure {
         :carry_on => false
         :stop_all if not @plan.nodes[failed].is_optional => true
@@ -306,7 +309,7 @@ pub FakeCommands is Commands {
   }
 
   fn close(edit self, pipe: Pipe) {
-    if pipe is :output(owner) | :input(owner) and @processes[owner].is_stopped {
+    if pipe is :output(owner) | :input(owner) and @processes[owner].is_stop_due() {
       panic("a stopped command's pipe was closed")
     }
 
@@ -320,12 +323,16 @@ pub FakeCommands is Commands {
     }
   }
 
-  fn stop(edit self, node: Size) {
-    edit process = @processes[node]
-    if process.is_stopped { panic("a command was stopped twice") }
-    process.is_stopped = true
-    if process.stop_cause is none { @is_stopping = true }
-    if process.exit is none and process.grace == 0 { process.exit = :stopped }
+  fn stop(edit self, nodes: [Size]) -> Commands.stop {
+    for node in nodes {
+      edit process = @processes[node]
+      if process.is_stopped { panic("a command was stopped twice") }
+      process.is_stopped = true
+      if process.stop_cause is none { @is_stopping = true }
+      if process.exit is none and process.grace == 0 { process.exit = :stopped }
+    }
+
+    :signaled
   }
 
   fn next_ending(edit self) -> Ending? {

@@ -29,10 +29,6 @@ pub type Processes {
   // The process id of each command's shell, until it's released, and which of them have exited.
   shells: Map<Size, Int> = Map(),
   exited: List<Size> = [],
-
-  // A stop has to wait for each process, so those that are asked for are made together, at the
-  // start of the next wait.
-  to_stop: List<Size> = [],
 }
 
 pub fn Processes.new(signals: SignalWatch) -> Processes { Processes { signals } }
@@ -70,21 +66,11 @@ fn Processes.spawn(edit self, node: Size, command: Str, has_input: Bool, has_out
     :failed(cause) => fail StartFailure { reason: "{cause.error()}" }
   }
 
-  // `begin_stops` sends the SIGTERM itself, so std/children only has to send the SIGKILL.
+  // `stop` sends the SIGTERM itself, so std/children only has to send the SIGKILL.
   stop = exec.StopOptions { signal: :cont, grace: stop_grace }
   if not @running.add(node, started, stop: stop) { panic("a node is started only once") }
   if take input is some(ends) { @inputs[node] = ends }
   if take output is some(ends) { @outputs[node] = take ends.reader }
-}
-
-fn Processes.begin_stops(edit self) {
-  nodes = replace(edit @to_stop, [])
-  shells = nodes.filter_map(node => @running.child(node))
-  tasks.uncanceled(forever, () => {
-    _ = tasks.map(shells, max_stops_at_once, shell => process_trees.terminate(shell))
-  })
-
-  for node in nodes { @running.stop(node) }
 }
 
 fn Processes.conn(self, pipe: Pipe) -> net.ConnId {
@@ -124,7 +110,6 @@ pub Processes is Commands {
   }
 
   fn wait(edit self, pipes: [Pipe]) -> Commands.wait {
-    if not @to_stop.is_empty() { @begin_stops() }
     targets: List<exec.Awaited> = pipes.map(pipe => {
       if pipe is :output(_) { :readable(@conn(pipe)) } else { :writable(@conn(pipe)) }
     })
@@ -162,7 +147,12 @@ pub Processes is Commands {
 
   fn close(self, pipe: Pipe) { Net.close(@conn(pipe)) }
 
-  fn stop(edit self, node: Size) { @to_stop.push(node) }
+  fn stop(edit self, nodes: [Size]) -> Commands.stop {
+    shells = nodes.filter_map(node => @running.child(node))
+    _ = tasks.map(shells, max_stops_at_once, shell => process_trees.terminate(shell))
+    for node in nodes { @running.stop(node) }
+    :signaled
+  }
 
   fn next_ending(edit self) -> Ending? {
     :exited(node, outcome) = (try @running.next()) else panic("std/children holds no streams")

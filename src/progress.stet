@@ -17,7 +17,21 @@ pub fn Progress.new(plan: Plan, interval: Interval) -> Progress {
 
 pub fn Progress.time_left(self) -> Duration { @interval - (Clock.monotonic() - @started) }
 
-pub fn Progress.add_stall(edit self, edge: Size, time: Duration) { @meters[edge].stalled += time }
+// Counts the time since then as a stall, for each edge that's holding its producer back.
+pub fn Progress.add_stalls(
+  edit self,
+  plan: Plan,
+  relay: Relay,
+  is_stuck: [Bool],
+  since: MonotonicTime,
+) {
+  waited = Clock.monotonic() - since
+  for position, edge in plan.edges {
+    if relay.channel(position).holds_producer() and not is_stuck[edge.from] {
+      @meters[position].stalled += waited
+    }
+  }
+}
 
 // Logs the current interval, and starts the next.
 pub fn Progress.log(edit self, relay: Relay) {

@@ -82,13 +82,14 @@ pub fn Run.execute(edit self, plan: Plan) {
   claim never uses Relay.drop_consumer except [
     Run.collect_endings,
     Run.stop_whole_run,
-    Run.stop_for_failure,
+    Run.mark_stopped_by,
   ]
   claim never uses Commands.close except [Run.read_from, Run.close_finished_pipes]
   claim never uses Commands.release_exited except [Run.step]
   claim never uses Run.read_from except [Run.step]
   claim never uses Relay.mark_succeeded except [Run.collect_endings]
-  claim never uses Commands.stop except [Run.stop_whole_run, Run.stop_for_failure]
+  claim never uses Commands.stop except [Run.stop_whole_run, Run.close_and_stop]
+  claim never uses Run.mark_stopped_by except [Run.close_and_stop]
   claim never uses Commands.stop_leftovers except [Run.stop_whole_run]
 
   @run_to_end(plan) catch reason {
@@ -123,17 +124,26 @@ fn Run.awaits_exit(self) -> Bool { @fates.any(fate => fate.is_awaited()) }
 fn Run.stop_whole_run(edit self, plan: Plan) {
   claim never uses Commands.close
 
+  var running = List<Size>()
   for node in 0..@fates.size {
-    if @fates[node].is_running() { Commands.stop(node) }
+    if @fates[node].is_running() { running.push(node) }
     if @fates[node] is :not_started { @relay.drop_consumer(node, 0) }
   }
 
+  stop_commands(running)
   while @awaits_exit() {
     _ = Commands.wait([])
     _ = @collect_endings(plan)
   }
 
-  _ = Commands.stop_leftovers()
+  while Commands.stop_leftovers() is :malformed {}
+}
+
+// A cancel would cut short the waits that keep the steps of a stop in order.
+fn stop_commands(nodes: [Size]) {
+  tasks.uncanceled(forever, () => {
+    while Commands.stop(nodes) is :malformed {}
+  })
 }
 
 fn Run.start(edit self, position: Size, node: plan.Node) {
@@ -169,7 +179,7 @@ fn Run.step(edit self, plan: Plan) {
 
   // Nothing is closed or stopped for an exit, unless no signal had been sent once it was seen.
   claim before Run.close_finished_pipes(_, _) { is_quiet_since_endings() }
-  claim before Run.stop_for_failure(_, _, _) { is_quiet_since_endings() }
+  claim before Run.close_and_stop(_, _, _) { is_quiet_since_endings() }
   claim before Commands.release_exited() { is_quiet_since_endings() }
 
   // The only files that it writes are the relay's spills, which the limit covers.
@@ -191,9 +201,7 @@ fn Run.step(edit self, plan: Plan) {
     Commands.release_exited()
   }
 
-  failures = exited.filter(node => @fates[node].has_failed())
-  for failed in failures { @stop_for_failure(plan, failed) }
-  @close_finished_pipes(plan)
+  @close_and_stop(plan, failures: exited.filter(node => @fates[node].has_failed()))
   is_over = @is_over()
   if edit @progress is some(progress) and (progress.time_left() <= 0s or is_over) {
     progress.log(@relay)
@@ -231,12 +239,7 @@ fn Run.wait(edit self, plan: Plan, is_stuck: [Bool]) -> List<Pipe> {
 
   began = Clock.monotonic()
   ready = tasks.limit_waits(progress.time_left(), () => wait_for(wanted))
-  waited = Clock.monotonic() - began
-  for position, edge in plan.edges {
-    if @relay.channel(position).holds_producer() and not is_stuck[edge.from] {
-      progress.add_stall(position, waited)
-    }
-  }
+  progress.add_stalls(plan, @relay, is_stuck, since: began)
 
   // A wait that ran out of time may not have looked at any pipe, and the next might not either.
   if progress.time_left() <= 0s { wanted } else { ready }
@@ -379,16 +382,54 @@ fn Run.collect_endings(edit self, plan: Plan) -> List<Size> {
   exited
 }
 
-// Stops the commands that the plan's rule says to, now that this one has failed.
-fn Run.stop_for_failure(edit self, plan: Plan, failed: Size) {
-  // Just those are stopped, and none of them is left with an edge in that could take more bytes.
-  claim before Commands.stop(node) { last stops.caused_by returned nodes and nodes.has(node) }
-  claim after stops.caused_by returned nodes {
-    every node in nodes { Commands.stop(node) called }
+// Ends a step, by closing the finished pipes and making the stops that these failures call for.
+fn Run.close_and_stop(edit self, plan: Plan, failures: [Size]) {
+  // Just the commands that the rule chose are stopped.
+  claim before Commands.stop(nodes) {
+    every node in nodes { is_chosen_to_stop(node) }
   }
 
-  claim every Commands.stop(node) returned _ { @is_stopped_by(node, failed) }
-  claim before Relay.drop_consumer(_, node, _) { Commands.stop(node) called }
+  claim before Commands.stop(nodes) { has_all_chosen(nodes) }
+  claim after stops.caused_by returned chosen { chosen.is_empty() or Commands.stop called }
+  claim never uses Commands.close except [Run.close_finished_pipes]
+
+  var stopped = List<Size>()
+  for failed in failures {
+    invariant has_all_chosen(stopped)
+
+    stopped.append(@mark_stopped_by(plan, failed))
+  }
+
+  @close_finished_pipes(plan)
+  if stopped.is_empty() { return }
+
+  // Signaling takes time, and nothing is relayed meanwhile. So it's done last, in one round.
+  began = Clock.monotonic()
+  stop_commands(stopped)
+  if edit @progress is some(progress) {
+    progress.add_stalls(plan, @relay, deadlock.stuck_producers(@relay), since: began)
+  }
+}
+
+spec fn is_chosen_to_stop(node: Size) -> Bool {
+  any stops.caused_by returned chosen { chosen.has(node) }
+}
+
+spec fn has_all_chosen(nodes: [Size]) -> Bool {
+  every stops.caused_by returned chosen {
+    every node in chosen { nodes.has(node) }
+  }
+}
+
+// Marks the commands that the plan's rule says to stop, now that this one has failed, and returns
+// them.
+fn Run.mark_stopped_by(edit self, plan: Plan, failed: Size) -> List<Size> {
+  // Just those are marked, and none of them is left with an edge in that could take more bytes.
+  claim stops.caused_by.calls.size == 1 and every stops.caused_by returned nodes { nodes == result }
+  claim every node in result { @is_stopped_by(node, failed) }
+  claim before Relay.drop_consumer(_, node, _) {
+    last stops.caused_by returned nodes and nodes.has(node)
+  }
 
   claim before stops.caused_by(cause, rule, graph, is_running) {
     cause == failed
@@ -402,12 +443,10 @@ fn Run.stop_for_failure(edit self, plan: Plan, failed: Size) {
     every stops.caused_by returned nodes { stops.are_fed_by(failed, old @relay, nodes) }
   }
 
-  claim never uses Commands.close
-
   is_running = @fates.map(fate => fate.is_running())
   rule = stops.rule_for(@on_failure, plan.nodes[failed].is_optional)
-  for node in stops.caused_by(failed, rule, @relay, is_running) {
-    Commands.stop(node)
+  stopped = stops.caused_by(failed, rule, @relay, is_running)
+  for node in stopped {
     @fates[node] = :stopped_by(failed, none)
 
     // Its edges in are cut now. What it leaves unread is only known once it has really exited.
@@ -417,6 +456,8 @@ fn Run.stop_for_failure(edit self, plan: Plan, failed: Size) {
     // SIGPIPE while it cleans up.
     @open_pipes.retain(pipe => pipe != :input(node) and pipe != :output(node))
   }
+
+  stopped
 }
 
 // Closing an input tells its command that there's no more. An output that nobody wants is closed
