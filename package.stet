@@ -5,5 +5,5 @@ limits src/main.stet
   may read args, /proc
   may edit $TMPDIR, /tmp
   may run /bin/sh -c *
-  only src/processes, src/process_trees may use programs
+  only src/processes, src/termination may use programs
   only src/processes may use exec.any_program

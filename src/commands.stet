@@ -26,8 +26,8 @@ pub port Commands {
 
   close(pipe: Pipe)
 
-  // Signals these commands to end, without closing their inputs. Their Endings come later, as
-  // usual.
+  // Signals these commands to end, without closing their inputs, as termination.stet describes.
+  // Their Endings come later, as usual.
   stop(nodes: [Size]) within forever -> signaled
 
   next_ending() -> Ending?

@@ -8,13 +8,7 @@ import net
 import tasks
 import ./commands { Commands, Ending, Exit, Pipe }
 import ./interruption { SignalWatch }
-import ./process_trees
-
-// How long a command has between SIGTERM and SIGKILL.
-const stop_grace = 2s
-
-// How many commands are sent SIGTERM side by side. Each needs an open file for a moment.
-const max_stops_at_once = 16
+import ./termination
 
 type Ends { reader: net.Conn, writer: net.Conn }
 
@@ -46,17 +40,10 @@ fn Processes.spawn(edit self, node: Size, command: Str, has_input: Bool, has_out
   input = if has_input { some(open_pipe()) } else { none }
   output = if has_output { some(open_pipe()) } else { none }
   options = exec.Start {
+    ..termination.start_options(),
     input: if input is some(ends) { :conn(ends.reader.id()) } else { :discard },
     output: if output is some(ends) { :conn(ends.writer.id()) } else { :inherit },
     error: :inherit,
-
-    // A stop has to reach processes that have left the shell's group, as `timeout` does, before
-    // their input is closed. This is also a new session: in a mere group of its own, a command that
-    // used the terminal would be suspended forever.
-    group: :tree_until_exit,
-
-    // The signal that stops the runner may kill the shell before the runner hears of either.
-    ends_group: :after(stop_grace),
   }
 
   started = exec.start(exec.any_program("/bin/sh", ["-c", "--", command]), options)
@@ -66,8 +53,7 @@ fn Processes.spawn(edit self, node: Size, command: Str, has_input: Bool, has_out
     :failed(cause) => fail StartFailure { reason: "{cause.error()}" }
   }
 
-  // `stop` sends the SIGTERM itself, so std/children only has to send the SIGKILL.
-  stop = exec.StopOptions { signal: :cont, grace: stop_grace }
+  stop = termination.stop_options()
   if not @running.add(node, started, stop: stop) { panic("a node is started only once") }
   if take input is some(ends) { @inputs[node] = ends }
   if take output is some(ends) { @outputs[node] = take ends.reader }
@@ -148,9 +134,7 @@ pub Processes is Commands {
   fn close(self, pipe: Pipe) { Net.close(@conn(pipe)) }
 
   fn stop(edit self, nodes: [Size]) -> Commands.stop {
-    shells = nodes.filter_map(node => @running.child(node))
-    _ = tasks.map(shells, max_stops_at_once, shell => process_trees.terminate(shell))
-    for node in nodes { @running.stop(node) }
+    termination.stop(edit @running, nodes)
     :signaled
   }
 
@@ -168,7 +152,7 @@ pub Processes is Commands {
   }
 
   fn stop_leftovers(self) -> Commands.stop_leftovers {
-    process_trees.stop_sessions(@shells.values(), stop_grace)
+    termination.stop_leftovers(@shells.values())
     :done
   }
 
