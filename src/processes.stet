@@ -12,17 +12,21 @@ import ./termination
 
 type Ends { reader: net.Conn, writer: net.Conn }
 
+// A command counts as `exited` once its Ending has been taken. Until it's `released`, what it left
+// in the background can still be stopped, and doesn't see its input end.
+type Stage = running | exited | released
+
+type Command {
+  shell: Int,    // Its process id.
+  input: Ends?,  // The reading end is kept too, to find out what the command left unread.
+  output: net.Conn?,
+  stage: Stage = :running,
+}
+
 pub type Processes {
   signals: SignalWatch,
   running: Children<Size> = Children<Size>.new(max_queued_bytes: 0),
-
-  // The reading end of an input is kept too, to find out what the command left unread.
-  inputs: Map<Size, Ends> = Map(),
-  outputs: Map<Size, net.Conn> = Map(),
-
-  // The process id of each command's shell, until it's released, and which of them have exited.
-  shells: Map<Size, Int> = Map(),
-  exited: List<Size> = [],
+  by_node: Map<Size, Command> = Map(),
 }
 
 pub fn Processes.new(signals: SignalWatch) -> Processes { Processes { signals } }
@@ -47,28 +51,32 @@ fn Processes.spawn(edit self, node: Size, command: Str, has_input: Bool, has_out
   }
 
   started = exec.start(exec.any_program("/bin/sh", ["-c", "--", command]), options)
-  match started {
-    :started(child) => @shells[node] = Exec.pid(child)
+  shell = match started {
+    :started(child) => Exec.pid(child)
     :not_runnable => fail StartFailure { reason: "/bin/sh can't be run" }
     :failed(cause) => fail StartFailure { reason: "{cause.error()}" }
   }
 
   stop = termination.stop_options()
   if not @running.add(node, started, stop: stop) { panic("a node is started only once") }
-  if take input is some(ends) { @inputs[node] = ends }
-  if take output is some(ends) { @outputs[node] = take ends.reader }
+  reader = if take output is some(ends) { some(take ends.reader) } else { none }
+  @by_node[node] = Command { shell, input, output: reader }
+}
+
+fn Processes.command(self, node: Size) -> edit Command {
+  @by_node.get(node) else panic("the command has started")
 }
 
 fn Processes.conn(self, pipe: Pipe) -> net.ConnId {
   match pipe {
-    :output(node) => (@outputs.get(node) else panic("the output is open")).id()
-    :input(node) => (@inputs.get(node) else panic("the input is open")).writer.id()
+    :output(node) => (@command(node).output else panic("the output is open")).id()
+    :input(node) => (@command(node).input else panic("the input is open")).writer.id()
   }
 }
 
 // Empties the input of a command that has exited, and returns how many bytes were still in it.
-fn Processes.discard_input(self, node: Size) -> Int {
-  ends = @inputs.get(node) else return 0
+fn Command.discard_input(self) -> Int {
+  ends = @input else return 0
   var unread = List<u8>()
   while Net.read_some(ends.reader, edit unread, 1 << 20) is :ok(count) and count > 0 {}
   unread.size
@@ -140,19 +148,24 @@ pub Processes is Commands {
 
   fn next_ending(edit self) -> Ending? {
     :exited(node, outcome) = (try @running.next()) else panic("std/children holds no streams")
-    @exited.push(node)
-    Ending { node, exit: exit_of(outcome), unread: @discard_input(node) }
+    edit command = @command(node)
+    command.stage = :exited
+    Ending { node, exit: exit_of(outcome), unread: command.discard_input() }
   }
 
   fn release_exited(edit self) {
-    while @exited.pop() is some(node) {
-      _ = @inputs.swap_remove(node)
-      _ = @shells.swap_remove(node)
+    for _, edit command in @by_node {
+      if command.stage is not :exited { continue }
+      command.input = none
+      command.stage = :released
     }
   }
 
   fn stop_leftovers(self) -> Commands.stop_leftovers {
-    termination.stop_leftovers(@shells.values())
+    termination.stop_leftovers(@by_node.filter_map((_, command) => {
+      if command.stage is :exited { some(command.shell) } else { none }
+    }))
+
     :done
   }
 
