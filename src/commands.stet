@@ -28,7 +28,7 @@ pub port Commands {
 
   // Signals these commands to end, without closing their inputs, as termination.stet describes.
   // Their Endings come later, as usual.
-  stop(nodes: [Size]) within forever -> signaled
+  stop(nodes: [Size]) within forever -> begun
 
   next_ending() -> Ending?
 

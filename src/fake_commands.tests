@@ -332,7 +332,7 @@ pub FakeCommands is Commands {
       if process.exit is none and process.grace == 0 { process.exit = :stopped }
     }
 
-    :signaled
+    :begun
   }
 
   fn next_ending(edit self) -> Ending? {

@@ -143,7 +143,7 @@ pub Processes is Commands {
 
   fn stop(edit self, nodes: [Size]) -> Commands.stop {
     termination.stop(edit @running, nodes)
-    :signaled
+    :begun
   }
 
   fn next_ending(edit self) -> Ending? {

@@ -119,8 +119,9 @@ fn Run.is_over(self) -> Bool { @open_pipes.is_empty() and not @awaits_exit() }
 
 fn Run.awaits_exit(self) -> Bool { @fates.any(fate => fate.is_awaited()) }
 
-// This closes no pipes, since a consumer would take that for the true end of its input, and might
-// save or send a partial result.
+// Stops every command of a run that's been given up, and waits for them. This closes no pipes,
+// since a consumer would take that for the true end of its input, and might save or send a partial
+// result.
 fn Run.stop_whole_run(edit self, plan: Plan) {
   claim never uses Commands.close
 
@@ -396,6 +397,9 @@ fn Run.close_and_stop(edit self, plan: Plan, failures: [Size]) {
   var stopped = List<Size>()
   for failed in failures {
     invariant has_all_chosen(stopped)
+    invariant every node, earlier in old @fates {
+      @fates.get(node) is some(now) and now.upholds(earlier)
+    }
 
     stopped.append(@mark_stopped_by(plan, failed))
   }

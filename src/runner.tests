@@ -2,16 +2,16 @@
 // check how each run ends.
 import random
 import sim { always }
-import system { FakeEnv }
+import system { FakeEnv, FakeLog }
 import tasks
 import ./commands { Exit }
-import ./fake_commands { FakeCommands, Process, Program }
+import ./fake_commands { Crash, FakeCommands, Process, Program }
 import ./fake_disk { disk_with_temp_folder }
 import ./graph_file
 import ./plan { FailureRule }
 import ./random_graphs { Cast, Shape, random_commands }
 import ./report
-import ./slow_commands { Overloaded, Unhurried }
+import ./slow_commands { Overloaded, SlowToStop, Unhurried }
 import ./step_checks { gives_disk_space_back, passes_on_no_signal, traffic, watch }
 
 with Fs, Disk, FileInfo, FileControl = disk_with_temp_folder(),
@@ -341,4 +341,29 @@ test "every rule holds however often progress is logged" (
   })
 
   expect_finished(plan, run)
+}
+
+test "the time that a stop takes counts in a full edge's stall" with Log = FakeLog.new() {
+  sim.set_max_delay(0ms)  // So nothing but the stop takes any time.
+  plan = graph_file.parse("""
+    on-failure stop-downstream
+    buffer 4
+    node source: x
+    node deaf: x
+    node bad: x
+    node load: x
+    edge source -> deaf
+    edge bad -> load
+    """)
+  text = "x".repeat(1000)
+  programs: List<Program> = [:source(text), :deaf(0, text), :source(text), :cat]
+  var processes = programs.map(program => Process { program, pipe_size: 4, slowness: 1 })
+  processes[2].crash = Crash { steps: 20, exit: :exited(1) }
+  Commands.reset_to(FakeCommands { plan, processes, rng: random.new(0) })
+
+  var run = Run.new(plan, log_every: 1h)
+  with Commands = SlowToStop {} { run.execute(plan) }
+  stalls = Log.lines.filter(line => line.contains("stall"))
+  expect stalls.size == 1
+  expect stalls[0].contains("source -> deaf") and stalls[0].contains("held_ms=1000 ")
 }

@@ -39,3 +39,16 @@ pub Overloaded is Commands {
     if tasks.sleep(10ms) is :woke { answer } else { :ready([]) }
   }
 }
+
+// A stop takes a second, as it may for a process that can't be paused.
+pub data SlowToStop {}
+
+pub SlowToStop is Commands {
+  forward start, wait, read, write, close, next_ending
+  forward release_exited, stop_leftovers, check_signals
+
+  fn stop(self, nodes: [Size]) -> Commands.stop {
+    _ = tasks.sleep(1s)
+    Commands.stop(nodes)
+  }
+}
