@@ -84,6 +84,8 @@ fn running_downstream(failed: Size, relay: Relay, is_running: [Bool]) -> List<Si
   loop {
     invariant next <= reached.size
       and producer == if next == 0 { failed } else { reached[next - 1] }
+
+    // Each node was reached by an edge from the failed one, or from one before it.
     invariant are_fed_by(failed, relay, reached)
     invariant next == 0 or cover(failed, relay, is_running, reached)
     invariant every at in 0..next - 1 { cover(reached[at], relay, is_running, reached) }
