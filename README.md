@@ -220,7 +220,8 @@ those bytes. A write that fails partway isn't counted, though it was checked aga
 and ends the run. They don't say that a run ends, or that it can't crash.
 
 Everything else is only tested, by `stet test --scripts`. In particular, only tests show these:
-- Runs don't lock up, so every byte does arrive, and bytes spill only in a circle of waits.
+- The runner keeps track of every open pipe and never locks up, so every byte does arrive. Bytes
+  spill only in a circle of waits.
 - The runner waits for every command, acts at once on each failure and on nothing else, and notices
   when a command has no consumer left. What feeds a failed optional command is read to its end.
 - Real processes start and stop as described, and a signal is noticed as soon as it's sent. A run
